@@ -1,0 +1,3 @@
+# lineage
+
+Reads a file of culture transfer labels, and reports the malformed ones.

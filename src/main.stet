@@ -1,0 +1,33 @@
+// lineage [FILE]
+//
+// This is the only module that reads or prints anything.
+import cli
+import io
+import ./notation { Problem }
+
+// Checks a file of culture labels, or standard input if no file is named.
+data Options { file: cli.File? }
+
+Options is cli.Cli { file as "FILE" }
+
+fn report_problems(source: Str, problems: [Problem]) -> u8 {
+  for problem in problems {
+    io.print_error("{source}:{problem.at.line}:{problem.at.column}: {problem.message}")
+  }
+
+  io.print_error("lineage: {problems.size.with_noun("problem")}, so no tree was printed")
+  1
+}
+
+fn main() -> u8 {
+  options = cli.read<Options>("lineage") catch e { return cli.report(e) }
+  file = io.reader_or_stdin(options.file?.path()).read_all() catch e {
+    return io.report(2, "lineage: {e}")
+  }
+
+  labels = notation.read(file)
+  source = options.file?.text() else "<stdin>"
+  if not labels.problems.is_empty() { return report_problems(source, labels.problems) }
+
+  0
+}

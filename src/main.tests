@@ -1,0 +1,30 @@
+// These tests run the real main on a simulated machine.
+import server/scenarios { CommandResult, run_command }
+
+// Runs a test's commands on a machine that has the file labels.txt.
+fn with_labels(labels: Str, scene: fn()) {
+  scenarios.run(main, autostart: false, files: [("labels.txt", labels)], scene)
+}
+
+test "a problem is reported with its file, line and column" with scenarios {
+  labels = ">A 2026-01-04\nA>B\n"
+  problem = """
+    2:4: malformed label: expected a real date as YYYY-MM-DD
+    lineage: 1 problem, so no tree was printed
+
+    """
+  with_labels(labels, () => {
+    expect run_command("labels.txt")
+      == CommandResult { exit_code: 1, stderr: "labels.txt:{problem}" }
+    expect run_command("", input: labels)
+      == CommandResult { exit_code: 1, stderr: "<stdin>:{problem}" }
+  })
+}
+
+test "a file that can't be read, or a wrong option, exits with 2" with scenarios {
+  with_labels("", () => {
+    expect run_command("x")
+      == CommandResult { exit_code: 2, stderr: "lineage: \"x\": no such file or folder\n" }
+    expect run_command("--repair").exit_code == 2
+  })
+}

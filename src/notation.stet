@@ -1,0 +1,129 @@
+// Reads the notation, one label to a line. This module knows nothing of how labels relate.
+import scan { Position, Scanner }
+import time { Date }
+
+// A mistake in the file. Lines and columns count from 1.
+pub data Problem { at: Position, message: Text }
+
+// A name as it's written in the file.
+pub data Mention { name: Text, at: Position }
+
+// `PARENT>NAME DATE`, or `>NAME DATE` for a founder.
+pub data Transfer { parent: Mention?, made: Mention, date: Date }
+
+// The labels that could be read, in the order of the file, and a problem for each other one.
+pub data Labels { transfers: List<Transfer> = [], problems: List<Problem> = [] }
+
+const byte_order_mark = "\u{feff}"
+const blanks = ascii_set(" \t")
+const word_ends = ascii_set(" \t>#")
+const name_bytes = ascii_set_where(c => c is 'a'..='z' | 'A'..='Z' | '0'..='9' | '-' | '_')
+
+pub fn read(file: [u8]) -> Labels {
+  var labels = Labels {}, number = 0
+  for line in (file.strip_prefix(byte_order_mark) else file).split('\n') {
+    number += 1
+    labels.add_line(line.strip_suffix("\r") else line, number) catch problem {
+      labels.problems.push(problem)
+    }
+  }
+
+  labels
+}
+
+fn Labels.add_line(edit self, bytes: [u8], number: Int) {
+  var line = Line { number, scanner: scan.new(printable_text(bytes, number)) }
+  if not line.is_finished() { @transfers.push(line.transfer()) }
+}
+
+// Comments are checked too, because a stray CR in one could hide a label that an editor shows on a
+// line of its own.
+fn printable_text(bytes: [u8], line: Int) -> Str {
+  var offset = 0, column = 1
+  while offset < bytes.size {
+    at = Position { line, column }
+    (char, size) = bytes.decode_char(offset) else fail malformed(at, "this isn't UTF-8 text")
+    if char != '\t' and char.is_unsafe_to_print() {
+      fail malformed(at, "control character U+{Int(char).hex(4).upper_ascii()}")
+    }
+
+    offset += size
+    column += 1
+  }
+
+  bytes.utf8() else panic("every character was just decoded")
+}
+
+fn malformed(at: Position, reason: Str) -> Problem {
+  Problem { at, message: "malformed label: {reason}" }
+}
+
+type Line { number: Int, scanner: Scanner }
+
+// The text is empty where the line has no word.
+type Word { text: Text, at: Position }
+
+fn Word.unexpected(self, expected: Str) -> Problem {
+  found = if @text.is_empty() { "" } else { ", but found '{@text}'" }
+  malformed(@at, "expected {expected}{found}")
+}
+
+// Skips blanks, and returns the position of what follows them.
+fn Line.next_position(edit self) -> Position {
+  @scanner.skip_while(blanks)
+  Position { line: @number, column: @scanner.text_since(0).char_count() + 1 }
+}
+
+// Whether only blanks and a comment are left.
+fn Line.is_finished(edit self) -> Bool {
+  @scanner.skip_while(blanks)
+  @scanner.is_at_end() or @scanner.rest.starts_with("#")
+}
+
+fn Line.eat(edit self, mark: Str) -> Bool {
+  @scanner.skip_while(blanks)
+  @scanner.eat(mark)
+}
+
+// A misplaced > is a word by itself, so that a message can quote it.
+fn Line.word(edit self) -> Word {
+  at = @next_position()
+  Word { at, text: if @scanner.eat(">") { ">" } else { @scanner.eat_until_one_of(word_ends) } }
+}
+
+fn is_name(text: Str) -> Bool {
+  not text.is_empty() and text.bytes.all(c => name_bytes.has(c))
+}
+
+fn Line.name(edit self) -> Mention {
+  word = @word()
+  if not is_name(word.text) {
+    fail word.unexpected("a name made of A-Z, a-z, 0-9, - and _")
+  }
+
+  Mention { name: word.text, at: word.at }
+}
+
+fn Line.date(edit self) -> Date {
+  word = @word()
+  Date.parse(word.text) else fail word.unexpected("a real date as YYYY-MM-DD")
+}
+
+// A founder needs its > too, so that a forgotten parent can't quietly cut a family in two.
+fn Line.parent(edit self) -> Mention? {
+  if @eat(">") { return none }
+  parent = @name()
+  if not @eat(">") {
+    fail @word().unexpected("PARENT>NAME, or >NAME for a founder")
+  }
+
+  parent
+}
+
+fn Line.transfer(edit self) -> Transfer {
+  parent = @parent()
+  made = @name()
+  date = @date()
+  if not @is_finished() { fail @word().unexpected("the end of the label") }
+  Transfer { parent, made, date }
+}

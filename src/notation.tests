@@ -1,0 +1,60 @@
+fn problems_in(file: [u8]) -> List<Text> {
+  read(file).problems.map(problem => "{problem.at.line}:{problem.at.column}: {problem.message}")
+}
+
+// Expects just one problem, on the first line, and that no label is made of that line.
+fn expect_malformed(file: [u8], column: Int, reason: Str) {
+  expect problems_in(file) == ["1:{column}: malformed label: {reason}"]
+  expect read(file) == Labels { problems: read(file).problems }
+}
+
+test "a transfer has a parent, a name and a date" {
+  [transfer] = read("\nOY>a-1_b 2026-01-20").transfers else panic("expected one transfer")
+  expect transfer.parent == Mention { name: "OY", at: Position { line: 2, column: 1 } }
+  expect transfer.made == Mention { name: "a-1_b", at: Position { line: 2, column: 4 } }
+  expect "{transfer.date}" == "2026-01-20"
+}
+
+test "a founder has no parent" { expect read(">OY 2026-01-04").transfers[0].parent is none }
+
+test "blanks, comments, CR LF and a byte-order mark are allowed" {
+  labels = read("\u{feff}# café\r\n\r\n\t> A\t2026-01-04 # B>C\r\n  A > B  2026-01-05#\r\n")
+  expect labels.problems.is_empty()
+  expect labels.transfers.map(transfer => transfer.made.name) == ["A", "B"]
+}
+
+test "a forgotten parent doesn't make a founder" {
+  expect_malformed(
+    "A 2026-01-04",
+    3,
+    "expected PARENT>NAME, or >NAME for a founder, but found '2026-01-04'",
+  )
+}
+
+test "a name is checked" {
+  expected = "expected a name made of A-Z, a-z, 0-9, - and _"
+  expect_malformed("A>", 3, expected)
+  expect_malformed("A>>B 2026-01-04", 3, "{expected}, but found '>'")
+  expect_malformed("A>Bé 2026-01-04", 3, "{expected}, but found 'Bé'")
+}
+
+test "a date has to be whole and real" {
+  date = each("2026-02-29", "2026-13-01", "2026-1-4", "26-01-04", "04/01/2026", "2026-01-04x")
+  expect_malformed("A>B {date}", 5, "expected a real date as YYYY-MM-DD, but found '{date}'")
+  expect_malformed("A>B # 2026-01-04", 5, "expected a real date as YYYY-MM-DD")
+}
+
+test "nothing else may follow a label" {
+  expect_malformed("A>B 2026-01-04 C", 16, "expected the end of the label, but found 'C'")
+}
+
+test "a line has to be printable text" {
+  expect_malformed("# é\rA>B 2026-01-04", 4, "control character U+000D")
+  expect_malformed(concat(["A>", [u8(0xff)]]), 3, "this isn't UTF-8 text")
+}
+
+test "reading goes on after a malformed label" {
+  labels = read("?\n>A 2026-01-04\nA>\n")
+  expect labels.problems.map(problem => problem.at.line) == [1, 3]
+  expect labels.transfers.size == 1
+}

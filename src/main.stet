@@ -3,6 +3,7 @@
 // This is the only module that reads or prints anything.
 import cli
 import io
+import ./linking
 import ./notation { Problem }
 
 // Checks a file of culture labels, or standard input if no file is named.
@@ -25,9 +26,10 @@ fn main() -> u8 {
     return io.report(2, "lineage: {e}")
   }
 
-  labels = notation.read(file)
   source = options.file?.text() else "<stdin>"
-  if not labels.problems.is_empty() { return report_problems(source, labels.problems) }
+  _ = linking.link(notation.read(file)) catch refused {
+    return report_problems(source, refused.problems)
+  }
 
   0
 }

@@ -1,0 +1,14 @@
+// The ancestry of a collection of dishes, with no mistakes left in it.
+import time { Date }
+
+// A position in a Lineage's list of dishes.
+pub type DishId = Size
+
+pub data Dish { name: Text, parent: DishId?, date: Date }
+
+pub data Lineage { dishes: List<Dish> } where parents_come_first(dishes)
+
+// This rules out missing parents and circular ancestry.
+pub fn parents_come_first(dishes: [Dish]) -> Bool {
+  every id, dish in dishes { dish.parent is not some(parent) or parent < id }
+}

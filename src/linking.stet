@@ -1,0 +1,111 @@
+// Joins labels into a Lineage, or finds every reason that they don't make one.
+import graph { Graph }
+import ./lineage { Dish, DishId, Lineage }
+import ./notation { Labels, Mention, Problem, Transfer }
+
+// The problems are in the order of the file.
+pub data Refused { problems: List<Problem> }
+
+// The dishes come out in the order of the printed tree: depth first, with siblings by date.
+pub fn link(labels: Labels) -> Lineage {
+  var linker = Linker { problems: labels.problems }
+  for transfer in labels.transfers { linker.declare(transfer) }
+  for transfer in labels.transfers { linker.check_parent(transfer) }
+  linker.check_cycles()
+  if not linker.problems.is_empty() {
+    fail Refused { problems: linker.problems.sorted_by(each => (each.at.line, each.at.column)) }
+  }
+
+  linker.lineage()
+}
+
+// A dish that may have a missing parent, or be its own ancestor.
+type Draft { name: Text, transfer: Transfer }
+
+// A position in a Linker's drafts, which are in the order of the file.
+type DraftId = Size
+
+type Linker { drafts: List<Draft> = [], ids: Map<Text, DraftId> = Map(), problems: List<Problem> }
+
+fn Draft.line(self) -> Int { @transfer.made.at.line }
+
+fn Linker.report(edit self, mention: Mention, message: Str) {
+  @problems.push(Problem { at: mention.at, message })
+}
+
+fn Linker.declare(edit self, transfer: Transfer) {
+  made = transfer.made
+  if @ids.get(made.name) is some(first) {
+    @report(made, "duplicate name: {made.name} is already made on line {@drafts[first].line()}")
+    return
+  }
+
+  @ids[made.name] = @drafts.size
+  @drafts.push(Draft { name: made.name, transfer })
+}
+
+fn Linker.check_parent(edit self, transfer: Transfer) {
+  parent = transfer.parent else return
+  id = @ids.get(parent.name) else {
+    @report(parent, "missing parent: no valid label makes a dish named {parent.name}")
+    return
+  }
+
+  draft = @drafts[id]
+  if transfer.date < draft.transfer.date {
+    made = "{draft.name} is made on {draft.transfer.date} (line {draft.line()})"
+    @report(parent, "impossible date: {made}, which is after {transfer.date}")
+  }
+}
+
+// This is none for a founder, and for a parent that's missing.
+fn Linker.parent_of(self, id: DraftId) -> DraftId? {
+  @ids.get((try @drafts[id].transfer.parent).name)
+}
+
+// Reports each cycle once, on the first of its lines.
+fn Linker.check_cycles(edit self) {
+  ancestry = Graph.filled_by(@drafts.size, (edit edges, id) => {
+    if @parent_of(id) is some(parent) { edges.add(parent) }
+  })
+
+  var reported = Set<Int>()
+  for id, on_cycle in ancestry.cycles() {
+    cycle = on_cycle else continue
+    if reported.has(cycle) { continue }
+    reported.add(cycle)
+    @report(@drafts[id].transfer.made, "circular ancestry: {@describe_cycle(id)}")
+  }
+}
+
+fn Linker.describe_cycle(self, start: DraftId) -> Text {
+  var steps = List<Text>(), id = start
+  loop {
+    steps.push("{@drafts[id].name} (line {@drafts[id].line()})")
+    id = @parent_of(id) else panic("a dish on a cycle has a parent")
+    if id == start {
+      return "{steps.join(" comes from ")} comes from {@drafts[start].name}"
+    }
+  }
+}
+
+// This is only for labels that have no problems.
+fn Linker.lineage(self) -> Lineage {
+  // The stack holds each draft that's waiting, and the id that its parent was given. It reverses
+  // what's put on it, so the newest siblings go on first.
+  var stack = List<(DraftId, DishId?)>()
+  var children = List.filled(@drafts.size, List<DraftId>())
+  by_date = List.filled_by(@drafts.size, id => id).sorted_by(id => @drafts[id].transfer.date)
+  for id in reverse by_date {
+    if @parent_of(id) is some(parent) { children[parent].push(id) } else { stack.push((id, none)) }
+  }
+
+  var dishes = List<Dish>()
+  while stack.pop() is some((id, parent)) {
+    for child in children[id] { stack.push((child, dishes.size)) }
+    draft = @drafts[id]
+    dishes.push(Dish { name: draft.name, parent, date: draft.transfer.date })
+  }
+
+  Lineage { dishes }
+}

@@ -1,0 +1,67 @@
+import ./notation
+
+// Lists each dish as PARENT>NAME.
+fn links_in(file: Str) -> List<Text> {
+  dishes = link(notation.read(file)).dishes
+  dishes.map(dish => "{dish.parent.map(parent => dishes[parent].name) else ""}>{dish.name}")
+}
+
+fn problems_in(file: Str) -> List<Text> {
+  _ = link(notation.read(file)) catch refused {
+    return refused.problems.map(each => "{each.at.line}:{each.at.column}: {each.message}")
+  }
+
+  []
+}
+
+test "a parent can come later in the file, and be of the same day" {
+  expect links_in("B>C 2026-01-04\nA>B 2026-01-04\n>A 2026-01-04") == [">A", "A>B", "B>C"]
+}
+
+test "dishes are depth first, with siblings by date and then by line" {
+  file = """
+    >Late 2026-01-02
+    >A 2026-01-01
+    A>B 2026-01-09
+    A>Z 2026-01-05
+    A>C 2026-01-05
+    Z>D 2026-03-01
+    """
+  expect links_in(file) == [">A", "A>Z", "Z>D", "A>C", "A>B", ">Late"]
+}
+
+test "a parent's name has to match exactly" {
+  expect problems_in(">A 2026-01-04\n  a>B 2026-01-05\nB>C 2026-01-06")
+    == ["2:3: missing parent: no valid label makes a dish named a"]
+}
+
+test "a name is used once" {
+  expect problems_in(">A 2026-01-04\n>A 2026-01-04")
+    == ["2:2: duplicate name: A is already made on line 1"]
+}
+
+test "a dish can't be older than its parent" {
+  expect problems_in(">A 2026-01-04\nA>B 2026-01-03")
+    == ["2:1: impossible date: A is made on 2026-01-04 (line 1), which is after 2026-01-03"]
+}
+
+test "each cycle is reported once, without the dishes that only descend from it" {
+  file = """
+    C>Tail 2026-01-04
+    C>A 2026-01-04
+    A>B 2026-01-04
+    B>C 2026-01-04
+    Self>Self 2026-01-04
+    """
+  cycle = "A (line 2) comes from C (line 4) comes from B (line 3) comes from A"
+  expect problems_in(file)
+    == ["2:3: circular ancestry: {cycle}", "5:6: circular ancestry: Self (line 5) comes from Self"]
+}
+
+test "problems of all kinds are reported together, in the order of the file" {
+  expect problems_in("A>A 2026-01-04\nB>C 2026-01-04\n>B today") == [
+    "1:3: circular ancestry: A (line 1) comes from A",
+    "2:1: missing parent: no valid label makes a dish named B",
+    "3:4: malformed label: expected a real date as YYYY-MM-DD, but found 'today'",
+  ]
+}

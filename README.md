@@ -1,3 +1,3 @@
 # lineage
 
-Reads a file of culture transfer labels, and reports the malformed ones.
+Reads a file of culture transfer labels, and prints their family tree.

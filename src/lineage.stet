@@ -12,3 +12,13 @@ pub data Lineage { dishes: List<Dish> } where parents_come_first(dishes)
 pub fn parents_come_first(dishes: [Dish]) -> Bool {
   every id, dish in dishes { dish.parent is not some(parent) or parent < id }
 }
+
+// The children of each dish, by its id.
+pub fn Lineage.children(self) -> List<List<DishId>> {
+  var children = List.filled(@dishes.size, List<DishId>())
+  for id, dish in @dishes {
+    if dish.parent is some(parent) { children[parent].push(id) }
+  }
+
+  children
+}

@@ -5,8 +5,9 @@ import cli
 import io
 import ./linking
 import ./notation { Problem }
+import ./report
 
-// Checks a file of culture labels, or standard input if no file is named.
+// Prints the family tree of a file of culture labels, or of standard input if no file is named.
 data Options { file: cli.File? }
 
 Options is cli.Cli { file as "FILE" }
@@ -27,8 +28,12 @@ fn main() -> u8 {
   }
 
   source = options.file?.text() else "<stdin>"
-  _ = linking.link(notation.read(file)) catch refused {
+  lineage = linking.link(notation.read(file)) catch refused {
     return report_problems(source, refused.problems)
+  }
+
+  io.with_stdout(add => add(report.write(lineage))) catch e {
+    return io.report(3, "lineage: the output is incomplete: {e}")
   }
 
   0

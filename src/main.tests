@@ -6,6 +6,16 @@ fn with_labels(labels: Str, scene: fn()) {
   scenarios.run(main, autostart: false, files: [("labels.txt", labels)], scene)
 }
 
+test "the tree is printed from a file or from standard input" with scenarios {
+  labels = ">A 2026-01-04\nA>B 2026-01-20\n"
+  printed = CommandResult { stdout: "A  2026-01-04\n└─ B  2026-01-20\n\n2 dishes\n" }
+  with_labels(labels, () => {
+    expect run_command("labels.txt") == printed
+    expect run_command("", input: labels) == printed
+    expect run_command("") == CommandResult { stdout: "0 dishes\n" }
+  })
+}
+
 test "a problem is reported with its file, line and column" with scenarios {
   labels = ">A 2026-01-04\nA>B\n"
   problem = """

@@ -25,7 +25,13 @@ type Draft { name: Text, transfer: Transfer }
 // A position in a Linker's drafts, which are in the order of the file.
 type DraftId = Size
 
-type Linker { drafts: List<Draft> = [], ids: Map<Text, DraftId> = Map(), problems: List<Problem> }
+type Linker {
+  // By the name on the label, which a batch's dishes share.
+  transfers: Map<Text, Transfer> = Map(),
+  drafts: List<Draft> = [],
+  ids: Map<Text, DraftId> = Map(),  // By the dish's own name.
+  problems: List<Problem>,
+}
 
 fn Draft.line(self) -> Int { @transfer.made.at.line }
 
@@ -35,19 +41,34 @@ fn Linker.report(edit self, mention: Mention, message: Str) {
 
 fn Linker.declare(edit self, transfer: Transfer) {
   made = transfer.made
-  if @ids.get(made.name) is some(first) {
-    @report(made, "duplicate name: {made.name} is already made on line {@drafts[first].line()}")
+  if @transfers.get(made.name) is some(first) {
+    @report(made, "duplicate name: {made.name} is already made on line {first.made.at.line}")
     return
   }
 
-  @ids[made.name] = @drafts.size
-  @drafts.push(Draft { name: made.name, transfer })
+  @transfers[made.name] = transfer
+  for name in transfer.dish_names() {
+    @ids[name] = @drafts.size
+    @drafts.push(Draft { name, transfer })
+  }
+}
+
+fn Linker.why_missing(self, name: Str) -> Text {
+  (label, _) = name.cut('.')
+  transfer = @transfers.get(label) else return "no valid label makes a dish named {name}"
+  made = match transfer.batch_size {
+    none => label
+    some(1) => "{label}.1"
+    some(size) => "{label}.1 to {label}.{size}"
+  }
+
+  "no dish is named {name}, and line {transfer.made.at.line} makes {made}"
 }
 
 fn Linker.check_parent(edit self, transfer: Transfer) {
   parent = transfer.parent else return
   id = @ids.get(parent.name) else {
-    @report(parent, "missing parent: no valid label makes a dish named {parent.name}")
+    @report(parent, "missing parent: {@why_missing(parent.name)}")
     return
   }
 

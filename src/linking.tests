@@ -65,3 +65,33 @@ test "problems of all kinds are reported together, in the order of the file" {
     "3:4: malformed label: expected a real date as YYYY-MM-DD, but found 'today'",
   ]
 }
+
+test "each dish of a batch has the batch's parent, and can be a parent" {
+  expect links_in("B.3>C 2026-01-06\nA>B 2026-01-05 x3\n>A 2026-01-04")
+    == [">A", "A>B.1", "A>B.2", "A>B.3", "B.3>C"]
+}
+
+test "which dish of a batch was meant is never guessed" {
+  file = """
+    >A 2026-01-04 x3
+    >B 2026-01-04 x1
+    >C 2026-01-04
+    A>D 2026-01-05 x2
+    A.4>E 2026-01-05
+    B>F 2026-01-05
+    C.1>G 2026-01-05
+    >A 2026-01-05
+    """
+  expect problems_in(file) == [
+    "4:1: missing parent: no dish is named A, and line 1 makes A.1 to A.3",
+    "5:1: missing parent: no dish is named A.4, and line 1 makes A.1 to A.3",
+    "6:1: missing parent: no dish is named B, and line 2 makes B.1",
+    "7:1: missing parent: no dish is named C.1, and line 3 makes C",
+    "8:2: duplicate name: A is already made on line 1",
+  ]
+}
+
+test "a cycle can pass through a batch" {
+  expect problems_in("A.2>A 2026-01-04 x3")
+    == ["1:5: circular ancestry: A.2 (line 1) comes from A.2"]
+}

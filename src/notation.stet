@@ -8,8 +8,17 @@ pub data Problem { at: Position, message: Text }
 // A name as it's written in the file.
 pub data Mention { name: Text, at: Position }
 
-// `PARENT>NAME DATE`, or `>NAME DATE` for a founder.
-pub data Transfer { parent: Mention?, made: Mention, date: Date }
+// The notation gives a batch three digits, so that a slip of the finger can't make a billion
+// dishes.
+pub type BatchSize = Int where 1 <= it <= 999
+
+// `PARENT>NAME DATE`, or `>NAME DATE` for a founder. `x3` after the date makes it a batch.
+pub data Transfer { parent: Mention?, made: Mention, date: Date, batch_size: BatchSize? = none }
+
+pub fn Transfer.dish_names(self) -> List<Text> {
+  size = @batch_size else return [@made.name]
+  List.filled_by(size, index => "{@made.name}.{index + 1}")
+}
 
 // The labels that could be read, in the order of the file, and a problem for each other one.
 pub data Labels { transfers: List<Transfer> = [], problems: List<Problem> = [] }
@@ -104,6 +113,21 @@ fn Line.name(edit self) -> Mention {
   Mention { name: word.text, at: word.at }
 }
 
+// Reads the name of one dish, which is NAME.NUMBER if it's from a batch.
+fn Line.dish(edit self) -> Mention {
+  word = @word()
+  (name, number) = word.text.cut('.')
+  if not is_name(name) or (number is some(digits) and digits.parse_digits(10) is none) {
+    fail word.unexpected("a dish such as A or A.2")
+  }
+
+  Mention { name: word.text, at: word.at }
+}
+
+fn Word.batch_size(self) -> BatchSize? {
+  BatchSize.of(try (try @text.strip_prefix("x")).parse_digits(10))
+}
+
 fn Line.date(edit self) -> Date {
   word = @word()
   Date.parse(word.text) else fail word.unexpected("a real date as YYYY-MM-DD")
@@ -112,7 +136,7 @@ fn Line.date(edit self) -> Date {
 // A founder needs its > too, so that a forgotten parent can't quietly cut a family in two.
 fn Line.parent(edit self) -> Mention? {
   if @eat(">") { return none }
-  parent = @name()
+  parent = @dish()
   if not @eat(">") {
     fail @word().unexpected("PARENT>NAME, or >NAME for a founder")
   }
@@ -124,6 +148,13 @@ fn Line.transfer(edit self) -> Transfer {
   parent = @parent()
   made = @name()
   date = @date()
-  if not @is_finished() { fail @word().unexpected("the end of the label") }
-  Transfer { parent, made, date }
+  var transfer = Transfer { parent, made, date }
+  while not @is_finished() {
+    mark = @word()
+    size = mark.batch_size() else fail mark.unexpected("a batch size from x1 to x999")
+    if transfer.batch_size is not none { fail malformed(mark.at, "the batch size is given twice") }
+    transfer.batch_size = size
+  }
+
+  transfer
 }

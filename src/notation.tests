@@ -35,6 +35,7 @@ test "a name is checked" {
   expected = "expected a name made of A-Z, a-z, 0-9, - and _"
   expect_malformed("A>", 3, expected)
   expect_malformed("A>>B 2026-01-04", 3, "{expected}, but found '>'")
+  expect_malformed("A>B.1 2026-01-04", 3, "{expected}, but found 'B.1'")
   expect_malformed("A>Bé 2026-01-04", 3, "{expected}, but found 'Bé'")
 }
 
@@ -44,8 +45,26 @@ test "a date has to be whole and real" {
   expect_malformed("A>B # 2026-01-04", 5, "expected a real date as YYYY-MM-DD")
 }
 
+test "a batch numbers its dishes from 1" {
+  expect read("A.12>B 2026-01-04 x3").transfers[0].dish_names() == ["B.1", "B.2", "B.3"]
+  expect read(">B 2026-01-04 x1").transfers[0].dish_names() == ["B.1"]
+  expect read(">B 2026-01-04 x999").transfers[0].dish_names().last() == "B.999"
+}
+
+test "a parent is one dish" {
+  parent = each("A.", ".1", "A.x", "A.1.2", "A.-1", "A,B")
+  expect_malformed(
+    "{parent}>C 2026-01-04",
+    1,
+    "expected a dish such as A or A.2, but found '{parent}'",
+  )
+}
+
 test "nothing else may follow a label" {
-  expect_malformed("A>B 2026-01-04 C", 16, "expected the end of the label, but found 'C'")
+  mark = each("C", "3", "x", "x0", "x1000", "x-2", "x+2", "X3", "x99999999999999999999")
+  expected = "expected a batch size from x1 to x999"
+  expect_malformed("A>B 2026-01-04 {mark}", 16, "{expected}, but found '{mark}'")
+  expect_malformed("A>B 2026-01-04 x2 x3", 19, "the batch size is given twice")
 }
 
 test "a line has to be printable text" {

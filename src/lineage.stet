@@ -4,9 +4,13 @@ import time { Date }
 // A position in a Lineage's list of dishes.
 pub type DishId = Size
 
-pub data Dish { name: Text, parent: DishId?, date: Date }
+pub data Dish { name: Text, parent: DishId?, date: Date, is_isolation: Bool }
 
-pub data Lineage { dishes: List<Dish> } where parents_come_first(dishes)
+// A dish was found contaminated. The note may be empty.
+pub data Finding { dish: DishId, date: Date, line: Int, note: Text }
+
+pub data Lineage { dishes: List<Dish>, findings: List<Finding> }
+  where parents_come_first(dishes), findings.all(finding => finding.dish < dishes.size)
 
 // This rules out missing parents and circular ancestry.
 pub fn parents_come_first(dishes: [Dish]) -> Bool {

@@ -1,6 +1,7 @@
 // Joins labels into a Lineage, or finds every reason that they don't make one.
 import graph { Graph }
-import ./lineage { Dish, DishId, Lineage }
+import time { Date }
+import ./lineage { Dish, DishId, Finding, Lineage }
 import ./notation { Labels, Mention, Problem, Transfer }
 
 // The problems are in the order of the file.
@@ -10,13 +11,29 @@ pub data Refused { problems: List<Problem> }
 pub fn link(labels: Labels) -> Lineage {
   var linker = Linker { problems: labels.problems }
   for transfer in labels.transfers { linker.declare(transfer) }
-  for transfer in labels.transfers { linker.check_parent(transfer) }
+  for transfer in labels.transfers {
+    if transfer.parent is some(parent) { linker.check_mention(parent, transfer.date, "parent") }
+  }
+
+  for finding in labels.findings { linker.check_mention(finding.dish, finding.date, "dish") }
   linker.check_cycles()
   if not linker.problems.is_empty() {
     fail Refused { problems: linker.problems.sorted_by(each => (each.at.line, each.at.column)) }
   }
 
-  linker.lineage()
+  dishes = linker.dishes_in_tree_order()
+  Lineage { dishes, findings: link_findings(labels.findings, dishes) }
+}
+
+fn link_findings(findings: [notation.Finding], dishes: [Dish]) -> List<Finding> {
+  var ids = Map<Text, DishId>()
+  for id, dish in dishes { ids[dish.name] = id }
+  findings.map(finding => Finding {
+    dish: ids.get(finding.dish.name) else panic("a finding's dish was checked"),
+    date: finding.date,
+    line: finding.dish.at.line,
+    note: finding.note,
+  })
 }
 
 // A dish that may have a missing parent, or be its own ancestor.
@@ -65,17 +82,17 @@ fn Linker.why_missing(self, name: Str) -> Text {
   "no dish is named {name}, and line {transfer.made.at.line} makes {made}"
 }
 
-fn Linker.check_parent(edit self, transfer: Transfer) {
-  parent = transfer.parent else return
-  id = @ids.get(parent.name) else {
-    @report(parent, "missing parent: {@why_missing(parent.name)}")
+// Checks that a dish exists, and had been made by the date of the label that mentions it.
+fn Linker.check_mention(edit self, mention: Mention, date: Date, role: Str) {
+  id = @ids.get(mention.name) else {
+    @report(mention, "missing {role}: {@why_missing(mention.name)}")
     return
   }
 
   draft = @drafts[id]
-  if transfer.date < draft.transfer.date {
+  if date < draft.transfer.date {
     made = "{draft.name} is made on {draft.transfer.date} (line {draft.line()})"
-    @report(parent, "impossible date: {made}, which is after {transfer.date}")
+    @report(mention, "impossible date: {made}, which is after {date}")
   }
 }
 
@@ -111,7 +128,7 @@ fn Linker.describe_cycle(self, start: DraftId) -> Text {
 }
 
 // This is only for labels that have no problems.
-fn Linker.lineage(self) -> Lineage {
+fn Linker.dishes_in_tree_order(self) -> List<Dish> {
   // The stack holds each draft that's waiting, and the id that its parent was given. It reverses
   // what's put on it, so the newest siblings go on first.
   var stack = List<(DraftId, DishId?)>()
@@ -124,9 +141,9 @@ fn Linker.lineage(self) -> Lineage {
   var dishes = List<Dish>()
   while stack.pop() is some((id, parent)) {
     for child in children[id] { stack.push((child, dishes.size)) }
-    draft = @drafts[id]
-    dishes.push(Dish { name: draft.name, parent, date: draft.transfer.date })
+    Draft { name, transfer } = @drafts[id]
+    dishes.push(Dish { name, parent, date: transfer.date, is_isolation: transfer.is_isolation })
   }
 
-  Lineage { dishes }
+  dishes
 }

@@ -1,5 +1,3 @@
-import ./notation
-
 // Lists each dish as PARENT>NAME.
 fn links_in(file: Str) -> List<Text> {
   dishes = link(notation.read(file)).dishes
@@ -94,4 +92,18 @@ test "which dish of a batch was meant is never guessed" {
 test "a cycle can pass through a batch" {
   expect problems_in("A.2>A 2026-01-04 x3")
     == ["1:5: circular ancestry: A.2 (line 1) comes from A.2"]
+}
+
+test "a finding is linked to its dish, wherever it is in the file" {
+  linked = link(notation.read("!B.2 2026-01-05\nA>B 2026-01-05 x2 iso\n>A 2026-01-04"))
+  expect linked.findings.map(finding => linked.dishes[finding.dish].name) == ["B.2"]
+  expect linked.dishes.map(dish => dish.is_isolation) == [false, true, true]
+}
+
+test "a finding needs one dish that has been made" {
+  expect problems_in(">A 2026-01-04 x2\n!B 2026-01-05\n!A 2026-01-05\n!A.1 2026-01-03") == [
+    "2:2: missing dish: no valid label makes a dish named B",
+    "3:2: missing dish: no dish is named A, and line 1 makes A.1 to A.2",
+    "4:2: impossible date: A.1 is made on 2026-01-04 (line 1), which is after 2026-01-03",
+  ]
 }

@@ -12,16 +12,30 @@ pub data Mention { name: Text, at: Position }
 // dishes.
 pub type BatchSize = Int where 1 <= it <= 999
 
-// `PARENT>NAME DATE`, or `>NAME DATE` for a founder. `x3` after the date makes it a batch.
-pub data Transfer { parent: Mention?, made: Mention, date: Date, batch_size: BatchSize? = none }
+// `PARENT>NAME DATE`, or `>NAME DATE` for a founder. After the date, `x3` makes it a batch and
+// `iso` a clean isolation.
+pub data Transfer {
+  parent: Mention?,
+  made: Mention,
+  date: Date,
+  batch_size: BatchSize? = none,
+  is_isolation: Bool = false,
+}
 
 pub fn Transfer.dish_names(self) -> List<Text> {
   size = @batch_size else return [@made.name]
   List.filled_by(size, index => "{@made.name}.{index + 1}")
 }
 
+// `!DISH DATE`. The note is the line's comment, and may be empty.
+pub data Finding { dish: Mention, date: Date, note: Text }
+
 // The labels that could be read, in the order of the file, and a problem for each other one.
-pub data Labels { transfers: List<Transfer> = [], problems: List<Problem> = [] }
+pub data Labels {
+  transfers: List<Transfer> = [],
+  findings: List<Finding> = [],
+  problems: List<Problem> = [],
+}
 
 const byte_order_mark = "\u{feff}"
 const blanks = ascii_set(" \t")
@@ -42,7 +56,8 @@ pub fn read(file: [u8]) -> Labels {
 
 fn Labels.add_line(edit self, bytes: [u8], number: Int) {
   var line = Line { number, scanner: scan.new(printable_text(bytes, number)) }
-  if not line.is_finished() { @transfers.push(line.transfer()) }
+  if line.is_finished() { return }
+  if line.eat("!") { @findings.push(line.finding()) } else { @transfers.push(line.transfer()) }
 }
 
 // Comments are checked too, because a stray CR in one could hide a label that an editor shows on a
@@ -149,12 +164,28 @@ fn Line.transfer(edit self) -> Transfer {
   made = @name()
   date = @date()
   var transfer = Transfer { parent, made, date }
-  while not @is_finished() {
-    mark = @word()
-    size = mark.batch_size() else fail mark.unexpected("a batch size from x1 to x999")
-    if transfer.batch_size is not none { fail malformed(mark.at, "the batch size is given twice") }
-    transfer.batch_size = size
+  while not @is_finished() { transfer.add_mark(@word()) }
+  transfer
+}
+
+fn Transfer.add_mark(edit self, mark: Word) {
+  if mark.text == "iso" {
+    if @is_isolation { fail malformed(mark.at, "iso is given twice") }
+    @is_isolation = true
+  } else {
+    size = mark.batch_size() else fail mark.unexpected("iso, or a batch size from x1 to x999")
+    if @batch_size is not none { fail malformed(mark.at, "the batch size is given twice") }
+    @batch_size = size
+  }
+}
+
+// The note needs its #, so that a second label on the line can't be taken for one.
+fn Line.finding(edit self) -> Finding {
+  dish = @dish()
+  date = @date()
+  if not @is_finished() {
+    fail @word().unexpected("the end of the label, or # and a note")
   }
 
-  transfer
+  Finding { dish, date, note: @scanner.rest.trim_prefix("#").trim() }
 }

@@ -61,10 +61,33 @@ test "a parent is one dish" {
 }
 
 test "nothing else may follow a label" {
-  mark = each("C", "3", "x", "x0", "x1000", "x-2", "x+2", "X3", "x99999999999999999999")
-  expected = "expected a batch size from x1 to x999"
+  mark = each("C", "3", "x", "x0", "x1000", "x-2", "x+2", "X3", "ISO", "!", "x99999999999999999999")
+  expected = "expected iso, or a batch size from x1 to x999"
   expect_malformed("A>B 2026-01-04 {mark}", 16, "{expected}, but found '{mark}'")
   expect_malformed("A>B 2026-01-04 x2 x3", 19, "the batch size is given twice")
+}
+
+test "iso marks a clean isolation, before or after a batch size" {
+  transfer = read("A>B 2026-01-04 {each("iso x2", "x2 iso")}").transfers[0]
+  expect transfer.is_isolation and transfer.batch_size == 2
+  expect not read("A>iso 2026-01-04 # iso").transfers[0].is_isolation
+  expect_malformed("A>B 2026-01-04 iso iso", 20, "iso is given twice")
+}
+
+test "a finding has a dish, a date and perhaps a note" {
+  findings = read("!A.2 2026-01-04 # grün, photo #3 \n ! B 2026-01-05").findings
+  expect findings.map(each => "{each.dish.name}|{each.date}|{each.note}")
+    == ["A.2|2026-01-04|grün, photo #3", "B|2026-01-05|"]
+}
+
+test "a line has one finding, with a date" {
+  expect_malformed("!", 2, "expected a dish such as A or A.2")
+  expect_malformed("!A", 3, "expected a real date as YYYY-MM-DD")
+  expect_malformed(
+    "!A 2026-01-04 !B 2026-01-04",
+    15,
+    "expected the end of the label, or # and a note, but found '!B'",
+  )
 }
 
 test "a line has to be printable text" {

@@ -1,8 +1,9 @@
 // The ancestry of a collection of dishes, with no mistakes left in it.
 import time { Date }
 
-// A position in a Lineage's list of dishes.
+// These are positions in a Lineage's two lists.
 pub type DishId = Size
+pub type FindingId = Size
 
 pub data Dish { name: Text, parent: DishId?, date: Date, is_isolation: Bool }
 

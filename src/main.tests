@@ -1,6 +1,9 @@
 // These tests run the real main on a simulated machine.
 import server/scenarios { CommandResult, run_command }
 
+const example: [u8] = embed "../examples/oyster.txt"
+const example_report: [u8] = embed "../examples/oyster.out"
+
 // Runs a test's commands on a machine that has the file labels.txt.
 fn with_labels(labels: Str, scene: fn()) {
   scenarios.run(main, autostart: false, files: [("labels.txt", labels)], scene)
@@ -8,11 +11,21 @@ fn with_labels(labels: Str, scene: fn()) {
 
 test "the tree is printed from a file or from standard input" with scenarios {
   labels = ">A 2026-01-04\nA>B 2026-01-20\n"
-  printed = CommandResult { stdout: "A  2026-01-04\n└─ B  2026-01-20\n\n2 dishes\n" }
+  totals = "0 contaminated, 0 suspect"
+  printed = CommandResult {
+    stdout: "A  2026-01-04\n└─ B  2026-01-20\n\n2 dishes: {totals}, 2 not flagged\n",
+  }
+
   with_labels(labels, () => {
     expect run_command("labels.txt") == printed
     expect run_command("", input: labels) == printed
-    expect run_command("") == CommandResult { stdout: "0 dishes\n" }
+    expect run_command("") == CommandResult { stdout: "0 dishes: {totals}, 0 not flagged\n" }
+  })
+}
+
+test "the example" with scenarios {
+  with_labels("", () => {
+    expect run_command("", input: example) == CommandResult { stdout: example_report.utf8_lossy() }
   })
 }
 

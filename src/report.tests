@@ -1,0 +1,49 @@
+import ./linking
+import ./notation
+
+fn report_of(file: Str) -> Text { write(linking.link(notation.read(file))) }
+
+test "a dish names every finding that reaches it, in the order of the file" {
+  file = """
+    >A 2026-01-01
+    A>B 2026-01-02 iso
+    B>C 2026-01-03
+    !C 2026-01-09
+    !B 2026-01-05
+    !C 2026-01-08 # a second look
+    !A 2026-01-01
+    """
+  expect report_of(file) == """
+    A  2026-01-01  CONTAMINATED (finding 4)
+    └─ B  2026-01-02  clean isolation  CONTAMINATED (finding 2)
+       └─ C  2026-01-03  CONTAMINATED (finding 1, finding 3)  SUSPECT (finding 2 in B)
+
+    Finding 1 (line 4): C was found contaminated on 2026-01-09
+      Reaches back to: C, made from the clean isolation B
+
+    Finding 2 (line 5): B was found contaminated on 2026-01-05
+      Reaches back to: B itself, a clean isolation
+      Suspect: C
+
+    Finding 3 (line 6): C was found contaminated on 2026-01-08
+      Note: a second look
+      Reaches back to: C, made from the clean isolation B
+
+    Finding 4 (line 7): A was found contaminated on 2026-01-01
+      Reaches back to: A, a founder
+      Stops at clean isolations: B
+
+    3 dishes: 3 contaminated, 0 suspect, 0 not flagged
+
+    """
+}
+
+test "a long list of suspects is wrapped" {
+  expect report_of(">A 2026-01-01\nA>Plate 2026-01-02 x9\n!A 2026-01-03").ends_with("""
+      Suspect: Plate.1, Plate.2, Plate.3, Plate.4, Plate.5, Plate.6, Plate.7,
+        Plate.8, Plate.9
+
+    10 dishes: 1 contaminated, 9 suspect, 0 not flagged
+
+    """)
+}

@@ -1,5 +1,5 @@
 // Decides which dishes each finding puts under suspicion.
-part suspicion_rule
+part suspicion_rule, suspicion_harm
 
 import ./lineage { Dish, DishId, FindingId, Lineage, parents_come_first }
 

@@ -1,0 +1,66 @@
+// What must never happen to a grower. These claims are about the flags themselves, and don't use
+// the rule's words, so they would catch a mistake that the rule and the code share.
+part of suspicion
+
+// A dish that was found contaminated never looks safe, even if it was declared clean.
+pub proof fn a_found_dish_is_flagged(lineage: Lineage, finding: FindingId) {
+  require finding < lineage.findings.size
+  claim assess(lineage).flags[lineage.findings[finding].dish].has(finding)
+
+  spec found = lineage.findings[finding].dish
+  prove reaches_back(lineage.dishes, found, found) and reaches_forward(lineage.dishes, found, found)
+}
+
+// Nor does an ordinary transfer from a flagged dish.
+pub proof fn only_an_isolation_sheds_a_flag(lineage: Lineage, id: DishId, finding: FindingId) {
+  require id < lineage.dishes.size
+  claim if lineage.dishes[id].parent is some(parent) and not lineage.dishes[id].is_isolation {
+    if assess(lineage).flags[parent].has(finding) { assess(lineage).flags[id].has(finding) }
+  }
+}
+
+// Nobody throws a dish out for a finding in another family, or beyond a clean isolation: a flagged
+// dish and the dish that was found are on the same side of every founder and isolation.
+pub proof fn no_flag_crosses_a_barrier(
+  lineage: Lineage,
+  barrier: DishId,
+  id: DishId,
+  finding: FindingId,
+) {
+  require barrier < lineage.dishes.size, id < lineage.dishes.size, finding < lineage.findings.size
+  require is_barrier(lineage.dishes[barrier])
+  claim if assess(lineage).flags[id].has(finding) {
+    descends(lineage.dishes, id, barrier)
+      == descends(lineage.dishes, lineage.findings[finding].dish, barrier)
+  }
+
+  spec found = lineage.findings[finding].dish
+  spec origin = origin_of(lineage.dishes, found)
+  origin_is_enough(lineage.dishes, found)
+  origin_reaches_trace(lineage.dishes, found, found)
+  forward_keeps_its_side(lineage.dishes, barrier, origin, found)
+  forward_keeps_its_side(lineage.dishes, barrier, origin, id)
+}
+
+spec fn is_barrier(dish: Dish) -> Bool { dish.is_isolation or dish.parent is none }
+
+// Plain ancestry, in which a dish counts as its own descendant.
+spec fn descends(dishes: [Dish], id: Int, ancestor: Int) -> Bool {
+  decreases max(id, 0)
+
+  if id == ancestor { return true }
+  dish = dishes.get(id) else return false
+  dish.parent is some(parent) and parent < id and descends(dishes, parent, ancestor)
+}
+
+proof fn forward_keeps_its_side(dishes: [Dish], barrier: DishId, from: Int, id: Int) {
+  require barrier < dishes.size, is_barrier(dishes[barrier])
+  decreases max(id, 0)
+  claim if reaches_forward(dishes, from, id) {
+    descends(dishes, id, barrier) == descends(dishes, from, barrier)
+  }
+
+  if dishes.get(id) is some(dish) and dish.parent is some(parent) and parent < id {
+    forward_keeps_its_side(dishes, barrier, from, parent)
+  }
+}

@@ -47,8 +47,6 @@ fn oldest_suspects(dishes: [Dish]) -> List<DishId> {
 
   var oldest = List<DishId>()
   for id, dish in dishes {
-    invariant oldest.size == id and every at, origin in oldest { origin == origin_of(dishes, at) }
-
     if dish.parent is some(parent) and not dish.is_isolation and not dishes[parent].is_isolation {
       oldest.push(oldest[parent])
     } else {
@@ -69,16 +67,7 @@ fn findings_by_origin(origins: [DishId], dish_count: Size) -> List<List<FindingI
   }
 
   var by_origin = List.filled(dish_count, List<FindingId>())
-  for next, origin in origins {
-    invariant by_origin.size == dish_count
-    invariant every id, findings in by_origin {
-      every finding: FindingId {
-        findings.has(finding) == (finding < next and origins[finding] == id)
-      }
-    }
-
-    by_origin[origin].push(next)
-  }
+  for next, origin in origins { by_origin[origin].push(next) }
 
   by_origin
 }
@@ -93,6 +82,8 @@ fn spread_forward(dishes: [Dish], origins: [DishId]) -> List<List<FindingId>> {
   var flags = List<List<FindingId>>()
   for id, dish in dishes {
     invariant flags.size == id
+
+    // The flags so far are final, so a child can take its parent's.
     invariant every at, findings in flags { are_flags_of(findings, dishes, origins, at) }
 
     if dish.parent is some(parent) and not dish.is_isolation {

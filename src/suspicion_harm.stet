@@ -6,9 +6,6 @@ part of suspicion
 pub proof fn a_found_dish_is_flagged(lineage: Lineage, finding: FindingId) {
   require finding < lineage.findings.size
   claim assess(lineage).flags[lineage.findings[finding].dish].has(finding)
-
-  spec found = lineage.findings[finding].dish
-  prove reaches_back(lineage.dishes, found, found) and reaches_forward(lineage.dishes, found, found)
 }
 
 // Nor does an ordinary transfer from a flagged dish.
@@ -36,9 +33,10 @@ pub proof fn no_flag_crosses_a_barrier(
 
   spec found = lineage.findings[finding].dish
   spec origin = origin_of(lineage.dishes, found)
-  origin_is_enough(lineage.dishes, found)
   origin_reaches_trace(lineage.dishes, found, found)
   forward_keeps_its_side(lineage.dishes, barrier, origin, found)
+
+  // Both dishes are reached forward from the origin, so both are on its side.
   forward_keeps_its_side(lineage.dishes, barrier, origin, id)
 }
 

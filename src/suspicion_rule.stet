@@ -65,7 +65,6 @@ proof fn origin_is_enough(dishes: [Dish], found: Int) {
     }
   } by {
     origin_reaches_trace(dishes, found, turn)
-    forward_joins(dishes, origin_of(dishes, found), turn, id)
   }
 }
 
@@ -78,11 +77,5 @@ proof fn origin_reaches_trace(dishes: [Dish], found: Int, turn: Int) {
   if dishes.get(found) is some(dish) and dish.parent is some(parent) and parent < found {
     origin_reaches_trace(dishes, parent, turn)
     origin_reaches_trace(dishes, parent, parent)
-  }
-}
-
-proof fn forward_joins(dishes: [Dish], from: Int, turn: Int, id: Int) {
-  claim if reaches_forward(dishes, from, turn) and reaches_forward(dishes, turn, id) {
-    reaches_forward(dishes, from, id)
   }
 }

@@ -68,7 +68,7 @@ fn printable_text(bytes: [u8], line: Int) -> Str {
     at = Position { line, column }
     (char, size) = bytes.decode_char(offset) else fail malformed(at, "this isn't UTF-8 text")
     if char != '\t' and char.is_unsafe_to_print() {
-      fail malformed(at, "control character U+{Int(char).hex(4).upper_ascii()}")
+      fail malformed(at, "control character {code_point(char)}")
     }
 
     offset += size
@@ -77,6 +77,8 @@ fn printable_text(bytes: [u8], line: Int) -> Str {
 
   bytes.utf8() else panic("every character was just decoded")
 }
+
+fn code_point(char: Char) -> Text { "U+{Int(char).hex(4).upper_ascii()}" }
 
 fn malformed(at: Position, reason: Str) -> Problem {
   Problem { at, message: "malformed label: {reason}" }
@@ -88,8 +90,15 @@ type Line { number: Int, scanner: Scanner }
 type Word { text: Text, at: Position }
 
 fn Word.unexpected(self, expected: Str) -> Problem {
-  found = if @text.is_empty() { "" } else { ", but found '{@text}'" }
-  malformed(@at, "expected {expected}{found}")
+  var reason = "expected {expected}"
+  if not @text.is_empty() { reason.add(", but found '{@text}'") }
+
+  // A pasted no-break space, or a Cyrillic A, looks just like what was expected.
+  if @text.char_list().first_where(char => Int(char) > 127) is some(char) {
+    reason.add(", which has {code_point(char)}")
+  }
+
+  malformed(@at, reason)
 }
 
 // Skips blanks, and returns the position of what follows them.

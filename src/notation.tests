@@ -36,7 +36,9 @@ test "a name is checked" {
   expect_malformed("A>", 3, expected)
   expect_malformed("A>>B 2026-01-04", 3, "{expected}, but found '>'")
   expect_malformed("A>B.1 2026-01-04", 3, "{expected}, but found 'B.1'")
-  expect_malformed("A>Bé 2026-01-04", 3, "{expected}, but found 'Bé'")
+  expect_malformed("A>Bé 2026-01-04", 3, "{expected}, but found 'Bé', which has U+00E9")
+  expect_malformed("A>B\u{a0} 2026-01-04", 3, "{expected}, but found 'B\u{a0}', which has U+00A0")
+  expect_malformed("A>🍄 2026-01-04", 3, "{expected}, but found '🍄', which has U+1F344")
 }
 
 test "a date has to be whole and real" {

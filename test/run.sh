@@ -19,6 +19,17 @@ expect_text() {
   grep -qF -- "$2" "$1" || { echo "expected '$2' in $1, but got: $(cat "$1")"; exit 1; }
 }
 
+printf '>A 2026-01-04\nA>B 2026-01-05\n!B 2026-01-06\n' > labels
+expect_exit 0 "$PROGRAM" labels
+expect_text out 'A  2026-01-04  SUSPECT (finding 1 in B)'
+expect_exit 0 "$PROGRAM" < labels
+expect_text out '└─ B  2026-01-05  CONTAMINATED (finding 1)'
+
+if [ -w /dev/full ]; then
+  expect_exit 3 sh -c '"$PROGRAM" labels > /dev/full'
+  expect_text err 'the output is incomplete'
+fi
+
 printf '>A 2026-01-04\nA>B 2026-02-30\n' > malformed
 expect_exit 1 "$PROGRAM" malformed
 expect_text err 'malformed:2:5: malformed label'

@@ -1,0 +1,30 @@
+#!/bin/sh
+# Runs the built program, $PROGRAM, on files that are far deeper and wider than any real one.
+set -e
+
+awk 'BEGIN {
+  print ">D0 2026-01-01"
+  for (i = 1; i < 200000; i++) print "D" i - 1 ">D" i " 2026-01-01" (i == 50000 ? " iso" : "")
+  print "!D199999 2026-01-01"
+}' > deep
+"$PROGRAM" deep > out
+test "$(tail -n 1 out)" = '200,000 dishes: 1 contaminated, 149,998 suspect, 50,001 not flagged'
+test "$(grep -c 'SUSPECT (finding 1 in D199999)$' out)" = 149998
+
+awk 'BEGIN {
+  print ">R 2026-01-01"
+  for (i = 0; i < 200; i++) {
+    print "R>D" i " 2026-01-01 x999 iso"
+    for (n = 1; n <= 500; n++) print "!D" i "." n " 2026-01-02"
+  }
+}' > wide
+"$PROGRAM" wide > out
+test "$(tail -n 1 out)" = '199,801 dishes: 100,000 contaminated, 0 suspect, 99,801 not flagged'
+
+awk 'BEGIN { for (i = 0; i < 200000; i++) print "D" (i + 1) % 200000 ">D" i " 2026-01-01" }' > ring
+code=0
+"$PROGRAM" ring > out 2> err || code=$?
+test "$code" = 1
+test ! -s out
+grep -q '^ring:1:4: circular ancestry: D0 (line 1) comes from D1 (line 2) ' err
+test "$(tail -n 1 err)" = 'lineage: 1 problem, so no tree was printed'

@@ -1,3 +1,105 @@
 # lineage
 
-Reads a file of culture transfer labels, and prints their family tree.
+Reads a file of culture transfer labels, prints the family tree, and shows which dishes each
+contamination finding puts under suspicion.
+
+    stet build
+    tmp/main examples/oyster.txt    # With no file, it reads standard input.
+
+That file holds:
+
+```
+# Blue oyster, from a spore print
+>OY    2026-01-04
+OY>A   2026-01-20 x2
+A.2>B  2026-02-01 iso
+B>C    2026-02-14 x2
+C.1>D  2026-03-01 x2
+D.2>E  2026-03-12 iso
+D.2>F  2026-03-12
+!D.1   2026-03-09  # green mold at the rim
+```
+
+and the command prints:
+
+```
+OY  2026-01-04
+├─ A.1  2026-01-20
+└─ A.2  2026-01-20
+   └─ B  2026-02-01  clean isolation
+      ├─ C.1  2026-02-14  SUSPECT (finding 1 in D.1)
+      │  ├─ D.1  2026-03-01  CONTAMINATED (finding 1)
+      │  └─ D.2  2026-03-01  SUSPECT (finding 1 in D.1)
+      │     ├─ E  2026-03-12  clean isolation
+      │     └─ F  2026-03-12  SUSPECT (finding 1 in D.1)
+      └─ C.2  2026-02-14
+
+Finding 1 (line 9): D.1 was found contaminated on 2026-03-09
+  Note: green mold at the rim
+  Reaches back to: C.1, made from the clean isolation B
+  Suspect: C.1, D.2, F
+  Stops at clean isolations: E
+
+10 dishes: 1 contaminated, 3 suspect, 6 not flagged
+```
+
+A branch that's more than ten generations deep is continued in a section of its own.
+
+## The notation
+
+Write one label on each line, in any order.
+
+| Label | Meaning |
+|-|-|
+| `>OY 2026-01-04` | OY is a founder: it has no parent in this file. |
+| `OY>A 2026-01-20` | A was transferred from OY on that day. |
+| `A>B 2026-02-01 x3` | Three dishes were made at once: B.1, B.2 and B.3. The size is x1 to x999. |
+| `B.2>C 2026-02-14 iso` | C is a clean isolation. With a batch size too, each of the dishes is one. |
+| `!B.1 2026-02-20 # green mold` | B.1 was found contaminated on that day. |
+
+- A name is made of A-Z, a-z, 0-9, `-` and `_`. Case matters, and each name is made only once.
+- `#` begins a comment. A finding's comment is printed as its note.
+- The file is UTF-8 text, with no control characters other than tabs and line endings.
+
+## What is flagged
+
+From the dish that was found, suspicion reaches back through the transfers made after the last clean
+isolation, or to the founder if there was none. That isolation isn't flagged, and nor are its other
+branches. Suspicion then reaches forward to those transfers' descendants, and stops at any newer
+clean isolation. If an isolation is itself found contaminated, suspicion only goes forward from it.
+
+"After" and "newer" go by ancestry and not by the calendar, so events of the same day are never
+ambiguous. A dish can be made, transferred from and found contaminated on one day. A dish that's
+made from a suspect one after the finding is suspect too.
+
+"Not flagged" means that no finding reaches a dish, and not that it's clean. NOTES.md has the places
+where the spec could be read another way.
+
+## Mistakes
+
+A malformed label, a missing parent, a finding in a missing dish, circular ancestry, a duplicate
+name, and a transfer or a finding that's dated before the dish that it names, are each reported with
+a line and a column. Nothing is guessed, and no tree is printed, since part of a tree could make a
+suspect dish look safe.
+
+    $ printf '>A 2026-01-04 x3\nA>B 2026-01-20\n' | tmp/main
+    <stdin>:2:1: missing parent: no dish is named A, and line 1 makes A.1 to A.3
+    lineage: 1 problem, so no tree was printed
+
+The exit code is 0 if the tree was printed, with or without findings, 1 for mistakes in the labels,
+2 for a wrong argument or a file that can't be read, and 3 if the output couldn't be written.
+
+## What's proved, and what's tested
+
+**Proved,** of the flags that are worked out for any tree and any findings:
+
+- A dish is flagged by exactly the findings that reach it under the rule above.
+- A dish that was found contaminated is flagged by that finding, even if it was declared clean.
+- An ordinary transfer from a flagged dish has all of that dish's flags.
+- No finding flags a dish in another family, or on the other side of a clean isolation.
+
+**Checked on every run:** the tree has no cycle, and each parent and each finding's dish is in it.
+
+**Only tested:** reading the labels, building the tree from them, reporting mistakes, and printing
+the tree, the flags and the findings. The printed parents and flags are compared with a slow model's
+on generated files, and the built program is run on files of 200,000 dishes.

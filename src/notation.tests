@@ -1,3 +1,5 @@
+import ./model_reader { Token }
+
 fn problems_in(file: [u8]) -> List<Text> {
   read(file).problems.map(problem => "{problem.at.line}:{problem.at.column}: {problem.message}")
 }
@@ -101,4 +103,72 @@ test "reading goes on after a malformed label" {
   labels = read("?\n>A 2026-01-04\nA>\n")
   expect labels.problems.map(problem => problem.at.line) == [1, 3]
   expect labels.transfers.size == 1
+}
+
+fn Mention.token(self) -> Token { Token { text: @name, line: @at.line, column: @at.column } }
+
+// Expects the model's labels, field by field, and a problem just where the model finds one.
+fn expect_read_as_model(file: [u8]) {
+  labels = read(file)
+  model = model_reader.read(file)
+  expect model.transfers == labels.transfers.map(transfer => model_reader.Transfer {
+    parent: transfer.parent?.token(),
+    made: transfer.made.token(),
+    date: "{transfer.date}",
+    batch_size: transfer.batch_size,
+    is_isolation: transfer.is_isolation,
+  })
+
+  expect model.findings == labels.findings.map(finding => model_reader.Finding {
+    dish: finding.dish.token(),
+    date: "{finding.date}",
+    note: finding.note,
+  })
+
+  expect model.malformed.map(token => Position { line: token.line, column: token.column })
+    == labels.problems.map(problem => problem.at)
+}
+
+const sample_labels: List<Text> = [
+  ">A 2000-02-29 iso",
+  "a.2 > B 2026-10-31 x99 iso#",
+  "!B.1 2024-02-29 # é",
+]
+
+test "a label with any byte changed, added or lost is read or refused as the model says" {
+  label = each(sample_labels).bytes
+  for at in 0..=label.size {
+    (before, after) = (label[..at], label[min(at + 1, label.size)..])
+    expect_read_as_model(before)
+    expect_read_as_model(concat([before, after]))
+    for byte in 0..=255 {
+      expect_read_as_model(concat([before, [u8(byte)], after]))
+      expect_read_as_model(concat([before, [u8(byte)], label[at..]]))
+    }
+  }
+}
+
+table Piece       | spelling: Str {
+  founder         | "\n>A 2026-01-04"
+  transfer        | "\nA.1>b-_9 2026-12-31"
+  finding         | "\n!A 2026-01-04"
+  name            | "A"
+  number          | ".2"
+  date            | " 2026-01-04"
+  isolation       | " iso"
+  batch           | " x2"
+  digit           | "0"
+  arrow           | ">"
+  bang            | "!"
+  hash            | "#"
+  space           | " "
+  tab             | "\t"
+  accent          | "é"
+  byte_order      | "\u{feff}"
+  carriage_return | "\r"
+  line_feed       | "\n"
+}
+
+test "so are the notation's pieces, in any order" (pieces: List<Piece>) {
+  expect_read_as_model(pieces.map(piece => piece.spelling).join(""))
 }

@@ -1,110 +1,58 @@
-// Checks the printed report against a slow model that's written from the spec's words. The model
-// shares no code with the program.
+// Checks all that's printed for generated files against the slow model in the model_*.tests files.
 import random
 import ./linking
+import ./model_reader
+import ./model_report
 import ./notation
 import ./report
 
 // One label, and the findings in its last dish. `back` counts back to its parent from the newest
 // dish. Small steps are the likeliest, which makes deep families.
-data Step { kind: Kind, back: u8, batch_size: BatchSize?, findings: FindingCount }
+data Step { kind: Kind, back: u8, wait: Wait, batch_size: BatchSize?, findings: Findings }
 
 type Kind = founder | isolated_founder | transfer | transfer_from_newest | isolation
 type BatchSize = Int where 1 <= it <= 3
-type FindingCount = Int where 0 <= it <= 2
+type Findings = List<Wait> where it.size <= 2
 
-data Plate { name: Text, parent: Int?, is_isolation: Bool }
+// How far along `dates` a label is from the dish that it names.
+type Wait = Int where 0 <= it <= 3
+
+// There are few, so that many tie. A later one may have a smaller day or month.
+const dates: List<Text> = [
+  "0001-01-01", "1969-12-31", "2024-02-29", "2025-12-31", "2026-01-04", "2026-01-05",
+  "2026-01-31", "2026-02-01", "2026-10-02", "2027-01-01", "2100-03-01", "9999-12-31",
+]
+
+fn date(day: Int) -> Str { dates[min(day, dates.size - 1)] }
+
+data Plate { name: Text, day: Int }
 data Lab { plates: List<Plate> = [], labels: List<Text> = [] }
 
 fn Lab.add(edit self, step: Step) {
   name = "P{@labels.size}"
   count = @plates.size
-  is_isolation = step.kind is :isolation | :isolated_founder
-  parent: Int? = match step.kind {
+  parent: Plate? = match step.kind {
     _ if count == 0 => none
     :founder | :isolated_founder => none
-    :transfer_from_newest => count - 1
-    :transfer | :isolation => count - 1 - Int(step.back) % count
+    :transfer_from_newest => @plates[count - 1]
+    :transfer | :isolation => @plates[count - 1 - Int(step.back) % count]
   }
 
-  var label = "{parent.map(id => @plates[id].name) else ""}>{name} 2026-01-04"
-  if is_isolation { label.add(" iso") }
+  day = (parent?.day else 0) + step.wait
+  var label = "{parent?.name else ""}>{name} {date(day)}"
+  if step.kind is :isolation | :isolated_founder { label.add(" iso") }
   if step.batch_size is some(size) {
     label.add(" x{size}")
-    for number in 1..=size {
-      @plates.push(Plate { name: "{name}.{number}", parent, is_isolation })
-    }
+    for number in 1..=size { @plates.push(Plate { name: "{name}.{number}", day }) }
   } else {
-    @plates.push(Plate { name, parent, is_isolation })
+    @plates.push(Plate { name, day })
   }
 
   @labels.push(label)
-  for _ in 0..step.findings { @labels.push("!{@plates[@plates.size - 1].name} 2026-01-04") }
-}
-
-fn Lab.reached_from(self, found: Int) -> Set<Int> {
-  // Back along its ancestry, only through transfers made after the last clean isolation.
-  var reached = Set.of([found]), next: Int? = found
-  while next is some(id) and not @plates[id].is_isolation {
-    reached.add(id)
-    next = @plates[id].parent
+  for wait in step.findings {
+    note = if wait % 2 == 0 { "" } else { " # photo {@labels.size}" }
+    @labels.push("!{@plates[@plates.size - 1].name} {date(day + wait)}{note}")
   }
-
-  // Then forward to those transfers' descendants, stopping at any newer clean isolation.
-  for id, plate in @plates {
-    if plate.parent is some(parent) and reached.has(parent) and not plate.is_isolation {
-      reached.add(id)
-    }
-  }
-
-  reached
-}
-
-// Returns PARENT>ROW for each dish.
-fn Lab.expected_rows(self) -> List<Text> {
-  found = @labels.filter_map(label => {
-    name = (try label.strip_prefix("!")).cut(' ').0
-    @plates.find_where(plate => plate.name == name)
-  })
-
-  reached = found.map(id => @reached_from(id))
-  var rows = List<Text>()
-  for id, plate in @plates {
-    var own = List<Text>(), others = List<Text>()
-    for at, source in found {
-      if source == id {
-        own.push("finding {at + 1}")
-      } else if reached[at].has(id) {
-        others.push("finding {at + 1} in {@plates[source].name}")
-      }
-    }
-
-    var row = "{plate.parent.map(parent => @plates[parent].name) else ""}>{plate.name}  2026-01-04"
-    if plate.is_isolation { row.add("  clean isolation") }
-    if not own.is_empty() { row.add("  CONTAMINATED ({own.join(", ")})") }
-    if not others.is_empty() { row.add("  SUSPECT ({others.join(", ")})") }
-    rows.push(row)
-  }
-
-  rows
-}
-
-// Reads PARENT>ROW for each dish back from the drawing, as a person would: by the indentation.
-fn printed_rows(printed: Str) -> List<Text> {
-  var rows = List<Text>(), ancestors = List<Text>()
-  for line in printed.lines() {
-    if line.starts_with("Finding ") or line.contains("not flagged") { break }
-    start = line.find('P') else continue
-    ancestors.truncate(line[..start].char_count() / 3)
-    if line.strip_suffix(", continued") is some(name) {
-      ancestors.push(name)
-    } else {
-      rows.push("{ancestors.last() else ""}>{line[start..]}")
-      ancestors.push(line[start..].cut(' ').0)
-    }
-  }
-
-  rows
 }
 
 fn lab_of(steps: [Step], seed: u64) -> Lab {
@@ -114,30 +62,62 @@ fn lab_of(steps: [Step], seed: u64) -> Lab {
   lab
 }
 
-fn expect_same_as_model(lab: Lab) {
-  printed = report.write(linking.link(notation.read(lab.labels.join("\n"))))
-  expect printed_rows(printed).sorted() == lab.expected_rows().sorted()
+fn Lab.file(self) -> Text { @labels.join("\n") }
+
+fn printed(file: [u8]) -> Text { report.write(linking.link(notation.read(file))) }
+
+fn expect_same_report(file: [u8]) {
+  expect printed(file) == model_report.write(model_reader.read(file))
 }
 
-test "each dish has the model's parent and flags, in any order of labels" (
+test "the tree, the findings and the totals are the model's, in any order of labels" (
   steps: List<Step>,
   seed: u64,
 ) {
-  expect_same_as_model(lab_of(steps, seed))
+  expect_same_report(lab_of(steps, seed).file())
 }
 
-// Generated lists are too short, and have too many findings, to show this.
-test "so do deep families with few findings" {
-  seed = u64(each(0..30))
+// Generated lists are too short, and have too many findings, to make families like these. Each
+// parent is one of the newest dishes, and `breadth` says how many of them it's chosen from.
+fn large_family(seed: u64, breadth: Int) -> List<Step> {
   var rng = random.new(seed)
-  steps = List.filled_by(120, _ => Step {
+  List.filled_by(120, _ => Step {
     kind: if rng.below(8) == 0 { :isolation } else { :transfer },
-    back: u8(rng.below(4)),
+    back: u8(rng.below(breadth)),
+    wait: if rng.below(4) == 0 { 1 } else { 0 },
     batch_size: if rng.below(4) == 0 { 2 } else { none },
-    findings: if rng.below(20) == 0 { 1 } else { 0 },
+    findings: if rng.below(20) == 0 { [rng.below(4)] } else { [] },
   })
+}
 
-  expect_same_as_model(lab_of(steps, seed))
+test "so are those of deep or broad families with few findings" {
+  seed = u64(each(0..30))
+  expect_same_report(lab_of(large_family(seed, each(4, 100)), seed).file())
+}
+
+test "so are those of the largest batch, whose tenth dish comes after its ninth" {
+  expect_same_report(">A 2026-01-04\nA>B 2026-01-05 x999\nB.10>C 2026-01-05 x2\n!C.1 2026-01-05")
+}
+
+// Each dish's row without its branch and its date, in the order of the steps.
+fn printed_flags(steps: [Step], seed: u64) -> List<Text> {
+  lab = lab_of(steps, seed)
+  text = printed(lab.file())
+  lab.plates.map(plate => {
+    rest = text.cut_text("{plate.name}  {date(plate.day)}").1 else panic("{plate.name} is missing")
+    "{plate.name}{rest.cut('\n').0}"
+  })
+}
+
+fn expect_same_flags_on_one_day(steps: [Step], seed: u64) {
+  on_one_day = steps.map(step => Step { ..step, wait: 0, findings: step.findings.map(_ => 0) })
+  expect printed_flags(steps, seed) == printed_flags(on_one_day, seed)
+}
+
+// This doesn't use the model, so it would catch a mistake that the model shares.
+test "dates never change a flag" (steps: List<Step>, seed: u64) {
+  expect_same_flags_on_one_day(steps, seed)
+  expect_same_flags_on_one_day(large_family(seed, 4), seed)
 }
 
 const example: [u8] = embed "../examples/oyster.txt"

@@ -1,0 +1,173 @@
+// The slow model's report, for labels that have no mistakes. It's written from the words of
+// SPEC.md, NOTES.md and README.md, and shares no code with the program.
+import ./model_reader { Finding, Labels, Transfer }
+
+pub data Plate { name: Text, label: Transfer }
+
+pub fn Plate.parent_name(self) -> Text? { @label.parent?.text }
+
+// The plates are in the order of the file.
+pub fn plates_of(transfers: [Transfer]) -> List<Plate> {
+  var plates = List<Plate>()
+  for label in transfers {
+    if label.batch_size is some(size) {
+      for number in 1..=size {
+        plates.push(Plate { name: "{label.made.text}.{number}", label })
+      }
+    } else {
+      plates.push(Plate { name: label.made.text, label })
+    }
+  }
+
+  plates
+}
+
+pub fn write(labels: Labels) -> Text {
+  var lab = Lab { plates: plates_of(labels.transfers) }
+  lab.traces = labels.findings.map(finding => lab.follow(finding))
+  var text = ""
+  for founder in lab.children(none) { text.add(lab.family(founder)) }
+  for index, followed in lab.traces { text.add(lab.explanation(index + 1, followed)) }
+  text + lab.totals()
+}
+
+type Lab { plates: List<Plate>, traces: List<Trace> = [] }
+type Trace { finding: Finding, oldest: Plate, reached: Set<Text> }
+
+fn Lab.named(self, name: Text?) -> Plate? { @plates.first_where(plate => plate.name == name) }
+
+// By date, and those of one day in the order of the file.
+fn Lab.children(self, parent: Text?) -> List<Plate> {
+  var children = List<Plate>()
+  for plate in @plates.filter(plate => plate.parent_name() == parent) {
+    children.insert(children.count(elder => elder.label.date <= plate.label.date), plate)
+  }
+
+  children
+}
+
+fn Lab.descendants(self, parent: Text?) -> List<Plate> {
+  @children(parent).flat_map(child => [child] + @descendants(child.name))
+}
+
+fn Lab.follow(self, finding: Finding) -> Trace {
+  found = @named(finding.dish.text) else panic("the labels have no mistakes")
+
+  // Back along its ancestry, only through transfers made after the last clean isolation.
+  var reached = Set.of([found.name]), oldest = found, next: Plate? = found
+  while next is some(plate) and not plate.label.is_isolation {
+    reached.add(plate.name)
+    oldest = plate
+    next = @named(plate.parent_name())
+  }
+
+  // Then forward to those transfers' descendants, stopping at any newer clean isolation.
+  for plate in @descendants(none) {
+    if plate.comes_from(reached) and not plate.label.is_isolation { reached.add(plate.name) }
+  }
+
+  Trace { finding, oldest, reached }
+}
+
+fn Plate.comes_from(self, names: Set<Text>) -> Bool {
+  @parent_name() is some(parent) and names.has(parent)
+}
+
+fn Lab.row(self, plate: Plate) -> Text {
+  var own = List<Text>(), others = List<Text>()
+  for index, followed in @traces {
+    found = followed.finding.dish.text
+    if found == plate.name {
+      own.push("finding {index + 1}")
+    } else if followed.reached.has(plate.name) {
+      others.push("finding {index + 1} in {found}")
+    }
+  }
+
+  var row = "{plate.name}  {plate.label.date}"
+  if plate.label.is_isolation { row.add("  clean isolation") }
+  if not own.is_empty() { row.add("  CONTAMINATED ({own.join(", ")})") }
+  if not others.is_empty() { row.add("  SUSPECT ({others.join(", ")})") }
+  row
+}
+
+// The founder's section, and then one for each parent in every tenth generation.
+fn Lab.family(self, founder: Plate) -> Text {
+  var text = "{@row(founder)}\n{@branches(founder, "", 10)}\n", generation: List<Plate> = [founder]
+  while not generation.is_empty() {
+    for _ in 0..10 {
+      generation = generation.flat_map(plate => @children(plate.name))
+    }
+
+    for top in generation.filter(plate => not @children(plate.name).is_empty()) {
+      text.add("{top.name}, continued\n{@branches(top, "", 10)}\n")
+    }
+  }
+
+  text
+}
+
+fn Lab.branches(self, parent: Plate, indent: Str, generations: Int) -> Text {
+  children = @children(parent.name)
+  if generations == 0 and not children.is_empty() { return "{indent}└─ (continued below)\n" }
+  var text = ""
+  for index, child in children {
+    is_last = index == children.size - 1
+    text.add("{indent}{if is_last { "└" } else { "├" }}─ {@row(child)}\n")
+    text.add(@branches(child, "{indent}{if is_last { " " } else { "│" }}  ", generations - 1))
+  }
+
+  text
+}
+
+fn Lab.explanation(self, number: Int, followed: Trace) -> Text {
+  Trace { finding, oldest, reached } = followed
+  found = finding.dish
+  var text = "Finding {number} (line {found.line}): "
+  text.add("{found.text} was found contaminated on {finding.date}\n")
+  if finding.note != "" { text.add("  Note: {finding.note}\n") }
+  text.add("  Reaches back to: {oldest.name}")
+  text.add(match oldest.parent_name() {
+    _ if oldest.label.is_isolation => " itself, a clean isolation\n"
+    some(parent) => ", made from the clean isolation {parent}\n"
+    none => ", a founder\n"
+  })
+
+  plates = @descendants(none)
+  suspects = plates.filter(plate => reached.has(plate.name) and plate.name != found.text)
+  spared = plates.filter(plate => plate.comes_from(reached) and not reached.has(plate.name))
+  "{text}{listed("Suspect", suspects)}{listed("Stops at clean isolations", spared)}\n"
+}
+
+// Each row holds up to 76 characters, after its indent.
+fn listed(heading: Str, plates: [Plate]) -> Text {
+  if plates.is_empty() { return "" }
+  var text = "  ", row = "{heading}:"
+  for index, plate in plates {
+    word = "{plate.name}{if index < plates.size - 1 { "," } else { "" }}"
+    if row.size + 1 + word.size <= 76 {
+      row.add(" {word}")
+    } else {
+      text.add("{row}\n    ")
+      row = word
+    }
+  }
+
+  "{text}{row}\n"
+}
+
+fn Lab.totals(self) -> Text {
+  var contaminated = 0, suspect = 0, others = 0
+  for plate in @plates {
+    if @traces.any(followed => followed.finding.dish.text == plate.name) {
+      contaminated += 1
+    } else if @traces.any(followed => followed.reached.has(plate.name)) {
+      suspect += 1
+    } else {
+      others += 1
+    }
+  }
+
+  flagged = "{contaminated.with_commas()} contaminated, {suspect.with_commas()} suspect"
+  "{@plates.size.with_noun("dish", "dishes")}: {flagged}, {others.with_commas()} not flagged\n"
+}

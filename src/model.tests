@@ -1,6 +1,8 @@
 // Checks all that's printed for generated files against the slow model in the model_*.tests files.
 import random
+import time
 import ./linking
+import ./model_mistakes { Mistake }
 import ./model_reader
 import ./model_report
 import ./notation
@@ -120,24 +122,116 @@ test "dates never change a flag" (steps: List<Step>, seed: u64) {
   expect_same_flags_on_one_day(large_family(seed, 4), seed)
 }
 
+// This is empty only if the file is accepted.
+fn reported(file: [u8]) -> List<Mistake> {
+  _ = printed(file) catch refused {
+    expect not refused.problems.is_empty()
+    return refused.problems.map(problem => {
+      Mistake { line: problem.at.line, column: problem.at.column, kind: problem.message.cut(':').0 }
+    })
+  }
+
+  []
+}
+
+fn expect_same_as_model(file: [u8]) {
+  mistakes = model_mistakes.find(model_reader.read(file))
+  expect reported(file) == mistakes
+  if mistakes.is_empty() { expect_same_report(file) }
+}
+
+// With so few names and days, these labels often clash, dangle or go round in a circle.
+data Scribble { indent: Few, name: Letter, day: Few, action: Action }
+data DishName { letter: Letter, number: Few? }
+
+type Action = found(Few?) | made(parent: DishName?, batch_size: Few?)
+type Letter = a | b | c | d
+type Few = Int where 0 <= it <= 3  // No day, batch size or dish's number can be 0.
+
+fn DishName.text(self) -> Text { "{@letter.name}{@number.map(number => ".{number}") else ""}" }
+
+fn Scribble.text(self) -> Text {
+  (gap, day) = (" ".repeat(@indent), "2026-01-0{@day}")
+  match @action {
+    :found(number) => "!{gap}{DishName { letter: @name, number }.text()} {day}"
+    :made(parent, size) => {
+      "{gap}{parent?.text() else ""}>{@name.name} {day}{size.map(count => " x{count}") else ""}"
+    }
+  }
+}
+
+test "careless labels have just the model's mistakes, each at its line and column" (
+  scribbles: List<Scribble>,
+) {
+  expect_same_as_model(scribbles.map(scribble => scribble.text()).join("\n"))
+}
+
+test "so has every way to join three labels, on two days" {
+  parents = ["", "A", "B", "B.1", "B.2", "C"]
+  first = "{each(parents)}>A 2026-01-0{each(1, 2)}"
+  second = "{each(parents)}>B 2026-01-0{each(1, 2)} x2"
+  for dish in parents {
+    for day in 1..=2 {
+      for third in ["{dish}>A", "{dish}>B", "{dish}>C", "!{dish}"] {
+        expect_same_as_model("{first}\n{second}\n{third} 2026-01-0{day}")
+        expect_same_as_model("{third} 2026-01-0{day}\n{second}\n{first}")
+      }
+    }
+  }
+}
+
+// Adds labels to a good file, and expects one mistake, in the first of them.
+fn Lab.expect_refused(self, index: Int, added: Str, column: Int, kind: Str) {
+  var labels = copy @labels
+  labels.insert(index, added)
+  expect reported(labels.join("\n")) == [Mistake { line: index + 1, column, kind }]
+}
+
+// This doesn't use the model either.
+test "one mistake anywhere in a good file is refused, at its own line and column" (
+  first: Step,
+  steps: List<Step>,
+  seed: u64,
+) {
+  lab = lab_of([first] + steps, seed)
+  var rng = random.new(seed)
+  Plate { name, day } = lab.plates[rng.below(lab.plates.size)]
+  (index, today, too_early) = (rng.below(lab.labels.size + 1), date(day), day_before(date(day)))
+  ring_size = 1 + rng.below(6)
+  ring = List.filled_by(ring_size, at => "R{(at + 1) % ring_size}>R{at} {today}").join("\n")
+
+  lab.expect_refused(index, "{name}>New 2026-02-30", name.size + 6, "malformed label")
+  lab.expect_refused(index, "  {name.lower_ascii()}>New {today}", 3, "missing parent")
+  lab.expect_refused(index, "!{name.cut('.').0}.4 {today}", 2, "missing dish")
+  lab.expect_refused(index, "{name}>New {too_early}", 1, "impossible date")
+  lab.expect_refused(index, "! {name} {too_early}", 3, "impossible date")
+  lab.expect_refused(index, "{ring}\nR0>Tail {today}", 4, "circular ancestry")
+
+  made = name.cut('.').0
+  original = lab.labels.find_where(label => label.contains(">{made} ")) else panic("it was made")
+  lab.expect_refused(max(index, original + 1), ">{made} {today}", 2, "duplicate name")
+}
+
+fn day_before(text: Str) -> Text {
+  "{time.Date.parse(text)?.plus_days(-1) else panic("{text} has no day before it")}"
+}
+
 const example: [u8] = embed "../examples/oyster.txt"
 
-test "a damaged file gives a report, or problems that point into it" (
+test "a damaged file gives the model's report, or the model's mistakes" (
   position: u16,
   new_byte: u8?,
 ) {
   var file = copy example
   index = Int(position) % file.size
   if new_byte is some(byte) { file[index] = byte } else { file.truncate(index) }
-  lineage = linking.link(notation.read(file)) catch refused {
-    lines = file.split('\n').list()
-    expect not refused.problems.is_empty()
-    for problem in refused.problems {
-      expect 1 <= problem.at.column <= lines[problem.at.line - 1].size + 1
-    }
+  expect_same_as_model(file)
+}
 
-    return
-  }
-
-  expect report.write(lineage).ends_with("not flagged\n")
+// A drawn byte nearly always makes a label malformed, where these often change what it says.
+test "so does one that's damaged anywhere by a byte of the notation, or loses a byte" {
+  index = each(0..example.size)
+  (before, after) = (example[..index], example[index + 1..])
+  expect_same_as_model(concat([before, after]))
+  for byte in "ABCDF0123x.>!# \n\r".bytes { expect_same_as_model(concat([before, [byte], after])) }
 }

@@ -1,0 +1,60 @@
+// The slow model's list of a file's mistakes. It shares no code with the program.
+import ./model_reader { Labels, Token }
+import ./model_report { Plate, plates_of }
+
+// The kind is the words that begin the message.
+pub data Mistake { line: Int, column: Int, kind: Text }
+
+fn mistake(token: Token, kind: Str) -> Mistake {
+  Mistake { line: token.line, column: token.column, kind }
+}
+
+pub fn find(labels: Labels) -> List<Mistake> {
+  var mistakes = labels.malformed.map(token => mistake(token, "malformed label"))
+
+  // A name belongs to the first label that makes it.
+  var originals = List<model_reader.Transfer>()
+  for label in labels.transfers {
+    if originals.any(first => first.made.text == label.made.text) {
+      mistakes.push(mistake(label.made, "duplicate name"))
+    } else {
+      originals.push(label)
+    }
+  }
+
+  plates = plates_of(originals)
+  mistakes += labels.transfers.filter_map(label => {
+    in_mention(plates, try label.parent, label.date, "missing parent")
+  })
+
+  mistakes += labels.findings.filter_map(label => {
+    in_mention(plates, label.dish, label.date, "missing dish")
+  })
+
+  // A cycle is reported on the first of its lines.
+  for plate in plates {
+    above = ancestors(plates, plate)
+    if above.has(plate) and above.all(other => plate.label.made.line <= other.label.made.line) {
+      mistakes.push(mistake(plate.label.made, "circular ancestry"))
+    }
+  }
+
+  mistakes.sorted_by(each => (each.line, each.column))
+}
+
+fn in_mention(plates: [Plate], name: Token, date: Str, if_missing: Str) -> Mistake? {
+  named = plates.first_where(plate => plate.name == name.text) else return mistake(name, if_missing)
+  if named.label.date > date { mistake(name, "impossible date") } else { none }
+}
+
+// This goes far enough to pass round any cycle.
+fn ancestors(plates: [Plate], start: Plate) -> List<Plate> {
+  var found = List<Plate>(), next = start.parent_name()
+  while found.size < plates.size
+      and plates.first_where(plate => plate.name == next) is some(parent) {
+    found.push(parent)
+    next = parent.parent_name()
+  }
+
+  found
+}

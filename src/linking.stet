@@ -3,6 +3,7 @@ import graph { Graph }
 import time { Date }
 import ./lineage { Dish, DishId, Finding, Lineage }
 import ./notation { Labels, Mention, Problem, Transfer }
+import ./walk { Walk }
 
 // The problems are in the order of the file.
 pub data Refused { problems: List<Problem> }
@@ -16,24 +17,20 @@ pub fn link(labels: Labels) -> Lineage {
   }
 
   for finding in labels.findings { linker.check_mention(finding.dish, finding.date, "dish") }
-  linker.check_cycles()
-  if not linker.problems.is_empty() {
+
+  // The walk decides whether there's a cycle, so a dish can't be dropped by a search that missed
+  // it.
+  walked = walk.depth_first(linker.parents(), linker.drafts.map(draft => draft.transfer.date))
+  has_cycle = walked.positions.has(none)
+  if has_cycle { linker.report_cycles() }
+  if has_cycle or not linker.problems.is_empty() {
     fail Refused { problems: linker.problems.sorted_by(each => (each.at.line, each.at.column)) }
   }
 
-  dishes = linker.dishes_in_tree_order()
-  Lineage { dishes, findings: link_findings(labels.findings, dishes) }
-}
-
-fn link_findings(findings: [notation.Finding], dishes: [Dish]) -> List<Finding> {
-  var ids = Map<Text, DishId>()
-  for id, dish in dishes { ids[dish.name] = id }
-  findings.map(finding => Finding {
-    dish: ids.get(finding.dish.name) else panic("a finding's dish was checked"),
-    date: finding.date,
-    line: finding.dish.at.line,
-    note: finding.note,
-  })
+  Lineage {
+    dishes: walked.order.map(id => linker.linked_dish(id, walked)),
+    findings: labels.findings.map(finding => linker.linked_finding(finding, walked)),
+  }
 }
 
 // A dish that may have a missing parent, or be its own ancestor.
@@ -101,8 +98,10 @@ fn Linker.parent_of(self, id: DraftId) -> DraftId? {
   @ids.get((try @drafts[id].transfer.parent).name)
 }
 
+fn Linker.parents(self) -> List<DraftId?> { List.filled_by(@drafts.size, id => @parent_of(id)) }
+
 // Reports each cycle once, on the first of its lines.
-fn Linker.check_cycles(edit self) {
+fn Linker.report_cycles(edit self) {
   ancestry = Graph.filled_by(@drafts.size, (edit edges, id) => {
     if @parent_of(id) is some(parent) { edges.add(parent) }
   })
@@ -127,23 +126,18 @@ fn Linker.describe_cycle(self, start: DraftId) -> Text {
   }
 }
 
-// This is only for labels that have no problems.
-fn Linker.dishes_in_tree_order(self) -> List<Dish> {
-  // The stack holds each draft that's waiting, and the id that its parent was given. It reverses
-  // what's put on it, so the newest siblings go on first.
-  var stack = List<(DraftId, DishId?)>()
-  var children = List.filled(@drafts.size, List<DraftId>())
-  by_date = List.filled_by(@drafts.size, id => id).sorted_by(id => @drafts[id].transfer.date)
-  for id in reverse by_date {
-    if @parent_of(id) is some(parent) { children[parent].push(id) } else { stack.push((id, none)) }
-  }
+// This and the two below are only for labels that have no problems.
+fn Linker.dish_id(self, mention: Mention, walked: Walk) -> DishId {
+  walked.positions[@ids[mention.name]] else panic("every dish was visited")
+}
 
-  var dishes = List<Dish>()
-  while stack.pop() is some((id, parent)) {
-    for child in children[id] { stack.push((child, dishes.size)) }
-    Draft { name, transfer } = @drafts[id]
-    dishes.push(Dish { name, parent, date: transfer.date, is_isolation: transfer.is_isolation })
-  }
+fn Linker.linked_dish(self, id: DraftId, walked: Walk) -> Dish {
+  Draft { name, transfer } = @drafts[id]
+  parent = transfer.parent.map(mention => @dish_id(mention, walked))
+  Dish { name, parent, date: transfer.date, is_isolation: transfer.is_isolation }
+}
 
-  dishes
+fn Linker.linked_finding(self, finding: notation.Finding, walked: Walk) -> Finding {
+  dish = @dish_id(finding.dish, walked)
+  Finding { dish, date: finding.date, line: finding.dish.at.line, note: finding.note }
 }

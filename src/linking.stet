@@ -1,4 +1,6 @@
 // Joins labels into a Lineage, or finds every reason that they don't make one.
+part linking_rule
+
 import graph { Graph }
 import time { Date }
 import ./lineage { Dish, DishId, Finding, Lineage }
@@ -10,21 +12,18 @@ pub data Refused { problems: List<Problem> }
 
 // The dishes come out in the order of the printed tree: depth first, with siblings by date.
 pub fn link(labels: Labels) -> Lineage {
-  var linker = Linker { problems: labels.problems }
-  for transfer in labels.transfers { linker.declare(transfer) }
-  for transfer in labels.transfers {
-    if transfer.parent is some(parent) { linker.check_mention(parent, transfer.date, "parent") }
-  }
-
-  for finding in labels.findings { linker.check_mention(finding.dish, finding.date, "dish") }
+  (linker, duplicates) = declare_all(labels.transfers)
+  var problems = labels.problems + duplicates
+  problems += linker.check_parents(labels.transfers)
+  problems += linker.check_findings(labels.findings)
 
   // The walk decides whether there's a cycle, so a dish can't be dropped by a search that missed
   // it.
   walked = walk.depth_first(linker.parents(), linker.drafts.map(draft => draft.transfer.date))
   has_cycle = walked.positions.has(none)
-  if has_cycle { linker.report_cycles() }
-  if has_cycle or not linker.problems.is_empty() {
-    fail Refused { problems: linker.problems.sorted_by(each => (each.at.line, each.at.column)) }
+  if has_cycle { problems += linker.cycle_problems() }
+  if has_cycle or not problems.is_empty() {
+    fail Refused { problems: problems.sorted_by(each => (each.at.line, each.at.column)) }
   }
 
   Lineage {
@@ -44,24 +43,115 @@ type Linker {
   transfers: Map<Text, Transfer> = Map(),
   drafts: List<Draft> = [],
   ids: Map<Text, DraftId> = Map(),  // By the dish's own name.
-  problems: List<Problem>,
+}
+  // The ids are an index of the drafts, so no two drafts share a name.
+  claim every id, draft in @drafts { @ids.get(draft.name) == id }
+  claim every name, id in @ids { id < @drafts.size and @drafts[id].name == name }
+
+// The drafts are just the dishes that these transfers make.
+spec fn Linker.has_dishes_of(self, transfers: [Transfer]) -> Bool {
+  (every draft in @drafts {
+    transfers.has(draft.transfer) and draft.transfer.makes(draft.name)
+  }) and every transfer in transfers { @has_drafted(transfer) }
+}
+
+spec fn Linker.has_drafted(self, transfer: Transfer) -> Bool {
+  every name: Text {
+    if transfer.makes(name) {
+      @ids.get(name) is some(id) and @drafts[id].transfer == transfer
+    }
+  }
+}
+
+// Each draft was made by a label whose name is taken.
+spec fn Linker.knows_each_label(self) -> Bool {
+  every draft in @drafts {
+    draft.transfer.makes(draft.name) and @transfers.has(draft.transfer.made.name)
+  }
 }
 
 fn Draft.line(self) -> Int { @transfer.made.at.line }
 
-fn Linker.report(edit self, mention: Mention, message: Str) {
-  @problems.push(Problem { at: mention.at, message })
+fn problem_at(mention: Mention, message: Str) -> Problem { Problem { at: mention.at, message } }
+
+// The problems are for the duplicate names.
+fn declare_all(transfers: [Transfer]) -> (Linker, List<Problem>) {
+  claim result.1.is_empty() == not has_duplicate(transfers)
+  claim every index, transfer in transfers {
+    if is_duplicate(transfers, index) { is_reported(result.1, transfer.made) }
+  }
+
+  claim every draft in result.0.drafts {
+    transfers.has(draft.transfer) and draft.transfer.makes(draft.name)
+  }
+
+  claim if result.1.is_empty() { result.0.has_dishes_of(transfers) }
+
+  var linker = Linker {}, problems = List<Problem>()
+  for next, transfer in transfers {
+    invariant linker.knows_each_label()
+    invariant every name: Text {
+      linker.transfers.has(name) == any index in 0..next { transfers[index].made.name == name }
+    }
+
+    invariant every draft in linker.drafts { transfers.has(draft.transfer) }
+    invariant problems.is_empty() or has_duplicate(transfers)
+    invariant every index in 0..next {
+      if is_duplicate(transfers, index) {
+        is_reported(problems, transfers[index].made)
+      } else {
+        linker.has_drafted(transfers[index])
+      }
+    }
+
+    made = transfer.made
+    prove linker.transfers.has(made.name) == is_duplicate(transfers, next)
+    if linker.transfers.get(made.name) is some(first) {
+      message = "duplicate name: {made.name} is already made on line {first.made.at.line}"
+      problems.push(problem_at(made, message))
+    } else {
+      linker.declare(transfer)
+    }
+  }
+
+  (linker, problems)
 }
 
 fn Linker.declare(edit self, transfer: Transfer) {
-  made = transfer.made
-  if @transfers.get(made.name) is some(first) {
-    @report(made, "duplicate name: {made.name} is already made on line {first.made.at.line}")
-    return
+  proved require @knows_each_label() and not @transfers.has(transfer.made.name)
+  claim @knows_each_label()
+  claim @has_drafted(transfer)
+  claim every other: Transfer {
+    if (old self).has_drafted(other) { @has_drafted(other) }
   }
 
-  @transfers[made.name] = transfer
-  for name in transfer.dish_names() {
+  claim every draft in @drafts { draft.transfer == transfer or (old @drafts).has(draft) }
+  claim every name: Text {
+    @transfers.has(name) == (name == transfer.made.name or (old @transfers).has(name))
+  }
+
+  prove every draft in @drafts { not transfer.makes(draft.name) } by {
+    notation.one_label_for_a_dish(transfer, draft.transfer, draft.name)
+  }
+
+  @add_drafts(transfer.dish_names(), transfer)
+  @transfers[transfer.made.name] = transfer
+}
+
+fn Linker.add_drafts(edit self, names: [Text], transfer: Transfer) {
+  proved require every name in names { not @ids.has(name) }
+  proved require every later, name in names {
+    every earlier in 0..later { names[earlier] != name }
+  }
+
+  claim @drafts == old @drafts + names.map(name => Draft { name, transfer })
+  claim every index, name in names { @ids.get(name) == old @drafts.size + index }
+
+  for next, name in names {
+    invariant @drafts == old @drafts + names[..next].map(done => Draft { name: done, transfer })
+    invariant every index in next..names.size { not @ids.has(names[index]) }
+    invariant every index in 0..next { @ids.get(names[index]) == old @drafts.size + index }
+
     @ids[name] = @drafts.size
     @drafts.push(Draft { name, transfer })
   }
@@ -79,18 +169,23 @@ fn Linker.why_missing(self, name: Str) -> Text {
   "no dish is named {name}, and line {transfer.made.at.line} makes {made}"
 }
 
+fn Linker.check_parents(self, transfers: [Transfer]) -> List<Problem> {
+  transfers.filter_map(transfer => @check_mention(try transfer.parent, transfer.date, "parent"))
+}
+
+fn Linker.check_findings(self, findings: [notation.Finding]) -> List<Problem> {
+  findings.filter_map(finding => @check_mention(finding.dish, finding.date, "dish"))
+}
+
 // Checks that a dish exists, and had been made by the date of the label that mentions it.
-fn Linker.check_mention(edit self, mention: Mention, date: Date, role: Str) {
-  id = @ids.get(mention.name) else {
-    @report(mention, "missing {role}: {@why_missing(mention.name)}")
-    return
-  }
+fn Linker.check_mention(self, mention: Mention, date: Date, role: Str) -> Problem? {
+  id = @ids.get(mention.name)
+    else return problem_at(mention, "missing {role}: {@why_missing(mention.name)}")
 
   draft = @drafts[id]
-  if date < draft.transfer.date {
-    made = "{draft.name} is made on {draft.transfer.date} (line {draft.line()})"
-    @report(mention, "impossible date: {made}, which is after {date}")
-  }
+  if draft.transfer.date <= date { return none }
+  made = "{draft.name} is made on {draft.transfer.date} (line {draft.line()})"
+  problem_at(mention, "impossible date: {made}, which is after {date}")
 }
 
 // This is none for a founder, and for a parent that's missing.
@@ -101,18 +196,20 @@ fn Linker.parent_of(self, id: DraftId) -> DraftId? {
 fn Linker.parents(self) -> List<DraftId?> { List.filled_by(@drafts.size, id => @parent_of(id)) }
 
 // Reports each cycle once, on the first of its lines.
-fn Linker.report_cycles(edit self) {
+fn Linker.cycle_problems(self) -> List<Problem> {
   ancestry = Graph.filled_by(@drafts.size, (edit edges, id) => {
     if @parent_of(id) is some(parent) { edges.add(parent) }
   })
 
-  var reported = Set<Int>()
+  var reported = Set<Int>(), problems = List<Problem>()
   for id, on_cycle in ancestry.cycles() {
     cycle = on_cycle else continue
     if reported.has(cycle) { continue }
     reported.add(cycle)
-    @report(@drafts[id].transfer.made, "circular ancestry: {@describe_cycle(id)}")
+    problems.push(problem_at(@drafts[id].transfer.made, "circular ancestry: {@describe_cycle(id)}"))
   }
+
+  problems
 }
 
 fn Linker.describe_cycle(self, start: DraftId) -> Text {

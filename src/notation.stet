@@ -1,4 +1,6 @@
 // Reads the notation, one label to a line. This module knows nothing of how labels relate.
+part notation_lemmas
+
 import scan { Position, Scanner }
 import time { Date }
 
@@ -21,10 +23,33 @@ pub data Transfer {
   batch_size: BatchSize? = none,
   is_isolation: Bool = false,
 }
+  where not made.name.bytes.has('.')  // Or it could clash with a dish of a batch.
+
+pub spec fn Transfer.makes(self, name: [u8]) -> Bool {
+  size = @batch_size else return name == @made.name
+  any number in 1..=size { name == @made.name + "." + signed_decimal(number) }
+}
 
 pub fn Transfer.dish_names(self) -> List<Text> {
+  claim every name: Text { result.has(name) == @makes(name) }
+  claim every later, name in result {
+    every earlier in 0..later { result[earlier] != name }
+  }
+
   size = @batch_size else return [@made.name]
-  List.filled_by(size, index => "{@made.name}.{index + 1}")
+  names = List.filled_by(size, index => "{@made.name}.{index + 1}")
+  prove every number in 1..=size {
+    names[number - 1] == @made.name + "." + signed_decimal(number)
+  }
+
+  prove every index, name in names { name == @made.name + "." + signed_decimal(index + 1) }
+  prove every later, name in names {
+    every earlier in 0..later { names[earlier] != name }
+  } by {
+    numbers_tell_dishes_apart(@made.name, earlier + 1, later + 1)
+  }
+
+  names
 }
 
 // `!DISH DATE`. The note is the line's comment, and may be empty.

@@ -12,6 +12,10 @@ pub data Refused { problems: List<Problem> }
 
 // The dishes come out in the order of the printed tree: depth first, with siblings by date.
 pub fn link(labels: Labels) -> Lineage {
+  // The tree has exactly the labels' dishes, parents, dates, isolations and findings.
+  claim if succeeds { is_tree_of(result, labels) }
+  claim if has_bad_label(labels) { fails }
+
   (linker, duplicates) = declare_all(labels.transfers)
   var problems = labels.problems + duplicates
   problems += linker.check_parents(labels.transfers)
@@ -26,10 +30,7 @@ pub fn link(labels: Labels) -> Lineage {
     fail Refused { problems: problems.sorted_by(each => (each.at.line, each.at.column)) }
   }
 
-  Lineage {
-    dishes: walked.order.map(id => linker.linked_dish(id, walked)),
-    findings: labels.findings.map(finding => linker.linked_finding(finding, walked)),
-  }
+  linker.build(labels, walked)
 }
 
 // A dish that may have a missing parent, or be its own ancestor.
@@ -61,6 +62,18 @@ spec fn Linker.has_drafted(self, transfer: Transfer) -> Bool {
       @ids.get(name) is some(id) and @drafts[id].transfer == transfer
     }
   }
+}
+
+spec fn Linker.has_made(self, mention: Mention, date: Date) -> Bool {
+  @ids.get(mention.name) is some(id) and @drafts[id].transfer.date <= date
+}
+
+spec fn Linker.parent_ids(self) -> [DraftId?] {
+  @drafts.map(draft => if draft.transfer.parent is some(parent) {
+    @ids.get(parent.name)
+  } else {
+    none
+  })
 }
 
 // Each draft was made by a label whose name is taken.
@@ -170,15 +183,24 @@ fn Linker.why_missing(self, name: Str) -> Text {
 }
 
 fn Linker.check_parents(self, transfers: [Transfer]) -> List<Problem> {
+  claim result.is_empty() == every transfer in transfers {
+    if transfer.parent is some(parent) { @has_made(parent, transfer.date) }
+  }
+
   transfers.filter_map(transfer => @check_mention(try transfer.parent, transfer.date, "parent"))
 }
 
 fn Linker.check_findings(self, findings: [notation.Finding]) -> List<Problem> {
+  claim result.is_empty() == every finding in findings { @has_made(finding.dish, finding.date) }
+
   findings.filter_map(finding => @check_mention(finding.dish, finding.date, "dish"))
 }
 
 // Checks that a dish exists, and had been made by the date of the label that mentions it.
 fn Linker.check_mention(self, mention: Mention, date: Date, role: Str) -> Problem? {
+  claim (result is none) == @has_made(mention, date)
+  claim if result is some(problem) { problem.at == mention.at }
+
   id = @ids.get(mention.name)
     else return problem_at(mention, "missing {role}: {@why_missing(mention.name)}")
 
@@ -193,7 +215,11 @@ fn Linker.parent_of(self, id: DraftId) -> DraftId? {
   @ids.get((try @drafts[id].transfer.parent).name)
 }
 
-fn Linker.parents(self) -> List<DraftId?> { List.filled_by(@drafts.size, id => @parent_of(id)) }
+fn Linker.parents(self) -> List<DraftId?> {
+  claim result == @parent_ids()
+
+  List.filled_by(@drafts.size, id => @parent_of(id))
+}
 
 // Reports each cycle once, on the first of its lines.
 fn Linker.cycle_problems(self) -> List<Problem> {
@@ -223,7 +249,28 @@ fn Linker.describe_cycle(self, start: DraftId) -> Text {
   }
 }
 
-// This and the two below are only for labels that have no problems.
+fn Linker.build(self, labels: Labels, walked: Walk) -> Lineage {
+  proved require @has_dishes_of(labels.transfers)
+  proved require walk.is_walk_of(walked, @parent_ids()) and not walked.positions.has(none)
+  claim is_tree_of(result, labels)
+
+  dishes = walked.order.map(id => @linked_dish(id, walked))
+  prove every at, dish in dishes { dish.name == @drafts[walked.order[at]].name }
+  prove every id, draft in @drafts {
+    walked.positions[id] is some(at) and at < dishes.size and dishes[at].name == draft.name
+  }
+
+  prove every at, dish in dishes { is_dish_of(dishes, dish, @drafts[walked.order[at]].transfer) }
+  prove every id, draft in @drafts {
+    walked.positions[id] is some(at) and is_dish_of(dishes, dishes[at], draft.transfer)
+  }
+
+  prove invents_no_dish(dishes, labels.transfers)
+  prove loses_no_dish(dishes, labels.transfers)
+  prove repeats_no_dish(dishes)
+  Lineage { dishes, findings: labels.findings.map(finding => @linked_finding(finding, walked)) }
+}
+
 fn Linker.dish_id(self, mention: Mention, walked: Walk) -> DishId {
   walked.positions[@ids[mention.name]] else panic("every dish was visited")
 }

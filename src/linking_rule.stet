@@ -1,4 +1,5 @@
-// What counts as a mistake, as the claims state it. None of this is built into the program.
+// What counts as a mistake, and what the tree owes to the labels, as the claims state them. None of
+// this is built into the program.
 part of linking
 
 spec fn is_duplicate(transfers: [Transfer], index: Int) -> Bool {
@@ -12,4 +13,79 @@ spec fn has_duplicate(transfers: [Transfer]) -> Bool {
 
 spec fn is_reported(problems: [Problem], mention: Mention) -> Bool {
   any problem in problems { problem.at == mention.at }
+}
+
+// Some label makes the dish that's mentioned, on this date or before it.
+spec fn is_made_by(transfers: [Transfer], mention: Mention, date: Date) -> Bool {
+  any transfer in transfers { transfer.makes(mention.name) and transfer.date <= date }
+}
+
+spec fn has_bad_parent(transfers: [Transfer], transfer: Transfer) -> Bool {
+  transfer.parent is some(parent) and not is_made_by(transfers, parent, transfer.date)
+}
+
+spec fn has_bad_dish(transfers: [Transfer], finding: notation.Finding) -> Bool {
+  not is_made_by(transfers, finding.dish, finding.date)
+}
+
+// Any mistake other than a cycle.
+spec fn has_bad_label(labels: Labels) -> Bool {
+  labels.problems.size > 0
+    or has_duplicate(labels.transfers)
+    or (any transfer in labels.transfers { has_bad_parent(labels.transfers, transfer) })
+    or any finding in labels.findings { has_bad_dish(labels.transfers, finding) }
+}
+
+spec fn is_named(dishes: [Dish], id: DishId, mention: Mention) -> Bool {
+  id < dishes.size and dishes[id].name == mention.name
+}
+
+// The dish has the name, the date, the isolation mark and the parent that this label gives it.
+spec fn is_dish_of(dishes: [Dish], dish: Dish, label: Transfer) -> Bool {
+  label.makes(dish.name)
+    and dish.date == label.date
+    and dish.is_isolation == label.is_isolation
+    and match label.parent {
+      none => dish.parent is none
+      some(mention) => dish.parent is some(parent) and is_named(dishes, parent, mention)
+    }
+}
+
+spec fn is_finding_of(dishes: [Dish], finding: Finding, label: notation.Finding) -> Bool {
+  is_named(dishes, finding.dish, label.dish)
+    and finding.date == label.date
+    and finding.line == label.dish.at.line
+    and finding.note == label.note
+}
+
+spec fn invents_no_dish(dishes: [Dish], transfers: [Transfer]) -> Bool {
+  every dish in dishes {
+    any label in transfers { is_dish_of(dishes, dish, label) }
+  }
+}
+
+spec fn loses_no_dish(dishes: [Dish], transfers: [Transfer]) -> Bool {
+  every label in transfers {
+    every name: Text {
+      if label.makes(name) {
+        any dish in dishes { dish.name == name and is_dish_of(dishes, dish, label) }
+      }
+    }
+  }
+}
+
+spec fn repeats_no_dish(dishes: [Dish]) -> Bool {
+  every later, dish in dishes {
+    every earlier in 0..later { dishes[earlier].name != dish.name }
+  }
+}
+
+spec fn is_tree_of(lineage: Lineage, labels: Labels) -> Bool {
+  invents_no_dish(lineage.dishes, labels.transfers)
+    and loses_no_dish(lineage.dishes, labels.transfers)
+    and repeats_no_dish(lineage.dishes)
+    and lineage.findings.size == labels.findings.size
+    and every id, finding in lineage.findings {
+      is_finding_of(lineage.dishes, finding, labels.findings[id])
+    }
 }

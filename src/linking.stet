@@ -1,5 +1,5 @@
 // Joins labels into a Lineage, or finds every reason that they don't make one.
-part linking_rule
+part linking_rule, linking_lemmas
 
 import graph { Graph }
 import time { Date }
@@ -14,17 +14,28 @@ pub data Refused { problems: List<Problem> }
 pub fn link(labels: Labels) -> Lineage {
   // The tree has exactly the labels' dishes, parents, dates, isolations and findings.
   claim if succeeds { is_tree_of(result, labels) }
-  claim if has_bad_label(labels) { fails }
+
+  // Labels that have a mistake are refused, and no others are.
+  claim fails == (has_bad_label(labels) or has_circle(labels.transfers))
+
+  // Each mistake is reported where it is. Where a cycle is reported is only tested.
+  claim if fails refused { reports_each_bad_label(refused.problems, labels) }
 
   (linker, duplicates) = declare_all(labels.transfers)
   var problems = labels.problems + duplicates
   problems += linker.check_parents(labels.transfers)
   problems += linker.check_findings(labels.findings)
+  prove problems.is_empty() == not has_bad_label(labels)
+  prove reports_each_bad_label(problems, labels)
 
   // The walk decides whether there's a cycle, so a dish can't be dropped by a search that missed
   // it.
   walked = walk.depth_first(linker.parents(), linker.drafts.map(draft => draft.transfer.date))
   has_cycle = walked.positions.has(none)
+  prove if problems.is_empty() { has_cycle == has_circle(labels.transfers) } by {
+    only_a_circle_is_left_out(linker, labels.transfers, walked)
+  }
+
   if has_cycle { problems += linker.cycle_problems() }
   if has_cycle or not problems.is_empty() {
     fail Refused { problems: problems.sorted_by(each => (each.at.line, each.at.column)) }
@@ -187,11 +198,20 @@ fn Linker.check_parents(self, transfers: [Transfer]) -> List<Problem> {
     if transfer.parent is some(parent) { @has_made(parent, transfer.date) }
   }
 
+  claim every transfer in transfers {
+    if transfer.parent is some(parent) {
+      @has_made(parent, transfer.date) or is_reported(result, parent)
+    }
+  }
+
   transfers.filter_map(transfer => @check_mention(try transfer.parent, transfer.date, "parent"))
 }
 
 fn Linker.check_findings(self, findings: [notation.Finding]) -> List<Problem> {
   claim result.is_empty() == every finding in findings { @has_made(finding.dish, finding.date) }
+  claim every finding in findings {
+    @has_made(finding.dish, finding.date) or is_reported(result, finding.dish)
+  }
 
   findings.filter_map(finding => @check_mention(finding.dish, finding.date, "dish"))
 }

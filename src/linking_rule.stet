@@ -36,6 +36,37 @@ spec fn has_bad_label(labels: Labels) -> Bool {
     or any finding in labels.findings { has_bad_dish(labels.transfers, finding) }
 }
 
+// Each of these dishes comes from one of them, so going back from them never ends.
+spec fn is_circle(transfers: [Transfer], names: [Text]) -> Bool {
+  names.size > 0 and every name in names { comes_from_one_of(transfers, name, names) }
+}
+
+spec fn comes_from_one_of(transfers: [Transfer], name: Text, names: [Text]) -> Bool {
+  any transfer in transfers {
+    transfer.makes(name) and transfer.parent is some(parent) and names.has(parent.name)
+  }
+}
+
+spec fn has_circle(transfers: [Transfer]) -> Bool {
+  any names: List<Text> { is_circle(transfers, names) }
+}
+
+spec fn reports_each_bad_label(problems: [Problem], labels: Labels) -> Bool {
+  transfers = labels.transfers
+  (every malformed in labels.problems { problems.has(malformed) })
+    and (every index, transfer in transfers {
+      if is_duplicate(transfers, index) { is_reported(problems, transfer.made) }
+    })
+    and (every transfer in transfers {
+      if transfer.parent is some(parent) and has_bad_parent(transfers, transfer) {
+        is_reported(problems, parent)
+      }
+    })
+    and every finding in labels.findings {
+      if has_bad_dish(transfers, finding) { is_reported(problems, finding.dish) }
+    }
+}
+
 spec fn is_named(dishes: [Dish], id: DishId, mention: Mention) -> Bool {
   id < dishes.size and dishes[id].name == mention.name
 }

@@ -1,0 +1,68 @@
+// Why the walk leaves a dish out just when there's a cycle. None of this is built into the program.
+part of linking
+
+proof fn only_a_circle_is_left_out(linker: Linker, transfers: [Transfer], walked: Walk) {
+  require linker.has_dishes_of(transfers), walk.is_walk_of(walked, linker.parent_ids())
+  claim walked.positions.has(none) == has_circle(transfers)
+
+  if walked.positions.has(none) {
+    // The dishes that are left out make a circle.
+    spec names =
+      linker.drafts.map(draft => draft.name).filter(name => is_left_out(linker, walked, name))
+    prove every id, draft in linker.drafts {
+      names.has(draft.name) == (walked.positions[id] is none)
+    }
+
+    prove every name in names { is_left_out(linker, walked, name) }
+    prove every name in names { comes_from_one_of(transfers, name, names) }
+    one_circle_is_enough(transfers, names)
+  } else {
+    prove every names: List<Text> { not is_circle(transfers, names) } by {
+      a_circle_is_left_out(linker, transfers, walked, names)
+    }
+  }
+}
+
+spec fn is_left_out(linker: Linker, walked: Walk, name: Text) -> Bool {
+  linker.ids.get(name) is some(id) and id < walked.positions.size and walked.positions[id] is none
+}
+
+proof fn one_circle_is_enough(transfers: [Transfer], names: List<Text>) {
+  require is_circle(transfers, names), names.size <= 1 << 48
+  claim has_circle(transfers)
+}
+
+proof fn a_circle_is_left_out(linker: Linker, transfers: [Transfer], walked: Walk, names: [Text]) {
+  require linker.has_dishes_of(transfers), walk.is_walk_of(walked, linker.parent_ids())
+  claim if is_circle(transfers, names) { walked.positions.has(none) }
+
+  if is_circle(transfers, names) {
+    prove comes_from_one_of(transfers, names[0], names)
+    prove linker.ids.has(names[0])
+    spec id = linker.ids[names[0]]
+    if walked.positions[id] is some(at) {
+      none_of_a_circle_is_visited(linker, transfers, walked, names, at)
+    }
+  }
+}
+
+// Its parent would have been visited earlier, and so on without end.
+proof fn none_of_a_circle_is_visited(
+  linker: Linker,
+  transfers: [Transfer],
+  walked: Walk,
+  names: [Text],
+  at: Size,
+) {
+  require linker.has_dishes_of(transfers), walk.is_walk_of(walked, linker.parent_ids())
+  require is_circle(transfers, names), at < walked.order.size
+  decreases at
+  claim not names.has(linker.drafts[walked.order[at]].name)
+
+  spec id = walked.order[at]
+  if linker.parent_ids()[id] is some(parent) and walked.positions[parent] is some(earlier) {
+    none_of_a_circle_is_visited(linker, transfers, walked, names, earlier)
+  }
+
+  prove not comes_from_one_of(transfers, linker.drafts[id].name, names)
+}

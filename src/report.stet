@@ -7,17 +7,46 @@ import ./tree
 const list_width = 76.0
 
 pub fn write(lineage: Lineage) -> Text {
-  report = Report { lineage, suspicion: suspicion.assess(lineage) }
+  report = Report(lineage)
   var text = tree.draw(lineage, id => report.describe_dish(id))
-  for finding, reach in report.reaches() { text.add(report.describe_finding(finding, reach)) }
-  text.add(report.totals())
+  stops = report.stops()
+  for finding, suspects in report.suspects() {
+    text.add(report.describe_finding(finding, suspects, stops[finding]))
+  }
+
+  text.add(report.describe_totals())
   text
 }
 
 type Report { lineage: read Lineage, suspicion: Suspicion }
+  claim @suspicion == suspicion.assess(@lineage)
+  claim @suspicion.flags.size == @lineage.dishes.size
+  claim every id, finding in @lineage.findings { @suspicion.flags[finding.dish].has(id) }
 
-// The other dishes that one finding flags, and the newer isolations that it stops at.
-type Reach { suspects: List<Str> = [], stops: List<Str> = [] }
+fn Report.new(lineage: Lineage) -> Report {
+  assessed = suspicion.assess(lineage)
+  prove every id, finding in lineage.findings { assessed.flags[finding.dish].has(id) } by {
+    suspicion.a_found_dish_is_flagged(lineage, id)
+  }
+
+  Report { lineage, suspicion: assessed }
+}
+
+// A dish that's both contaminated and suspect counts as contaminated.
+type Totals { contaminated: Int = 0, suspect: Int = 0, not_flagged: Int = 0 }
+
+spec fn Report.flags_of(self, id: Int) -> [FindingId] {
+  if 0 <= id < @suspicion.flags.size { @suspicion.flags[id] } else { [] }
+}
+
+spec fn Report.is_contaminated(self, id: Int) -> Bool {
+  any finding in @lineage.findings { finding.dish == id }
+}
+
+spec fn Report.is_isolated_from(self, id: DishId, finding: FindingId) -> Bool {
+  dish = @lineage.dishes.get(id) else return false
+  dish.is_isolation and dish.parent is some(parent) and @flags_of(parent).has(finding)
+}
 
 fn Report.name(self, id: DishId) -> Str { @lineage.dishes[id].name }
 
@@ -44,29 +73,84 @@ fn Report.describe_dish(self, id: DishId) -> Text {
   row
 }
 
-fn Report.reaches(self) -> List<Reach> {
-  var reaches = List.filled(@lineage.findings.size, Reach {})
-  for id, dish in @lineage.dishes {
-    for finding in @suspicion.flags[id] {
-      if @found_in(finding) != id { reaches[finding].suspects.push(dish.name) }
-    }
-
-    if dish.is_isolation and dish.parent is some(parent) {
-      for finding in @suspicion.flags[parent] { reaches[finding].stops.push(dish.name) }
+// For each finding, the dishes that it flags, other than the one that it was found in.
+fn Report.suspects(self) -> List<List<DishId>> {
+  claim result.size == @lineage.findings.size
+  claim every finding, listed in result {
+    every id: DishId {
+      listed.has(id) == (@flags_of(id).has(finding) and id != @lineage.findings[finding].dish)
     }
   }
 
-  reaches
+  var lists = List.filled(@lineage.findings.size, List<DishId>())
+  for next, flags in @suspicion.flags {
+    invariant lists.size == @lineage.findings.size
+    invariant every finding, listed in lists {
+      every id: DishId {
+        listed.has(id)
+          == (id < next and @flags_of(id).has(finding) and id != @lineage.findings[finding].dish)
+      }
+    }
+
+    add_to_lists(edit lists, flags.filter(finding => @found_in(finding) != next), next)
+  }
+
+  lists
 }
 
-fn Report.describe_finding(self, id: FindingId, reach: Reach) -> Text {
+// For each finding, the clean isolations that were made from a dish that it flags.
+fn Report.stops(self) -> List<List<DishId>> {
+  claim result.size == @lineage.findings.size
+  claim every finding, listed in result {
+    every id: DishId { listed.has(id) == @is_isolated_from(id, finding) }
+  }
+
+  var lists = List.filled(@lineage.findings.size, List<DishId>())
+  for next, dish in @lineage.dishes {
+    invariant lists.size == @lineage.findings.size
+    invariant every finding, listed in lists {
+      every id: DishId {
+        listed.has(id) == (id < next and @is_isolated_from(id, finding))
+      }
+    }
+
+    if dish.is_isolation and dish.parent is some(parent) {
+      add_to_lists(edit lists, @suspicion.flags[parent], next)
+    }
+  }
+
+  lists
+}
+
+fn add_to_lists(edit lists: List<List<DishId>>, findings: [FindingId], added: DishId) {
+  claim lists.size == old lists.size
+  claim every finding, listed in lists {
+    every id: DishId {
+      listed.has(id) == ((old lists)[finding].has(id) or (id == added and findings.has(finding)))
+    }
+  }
+
+  for at, next in findings {
+    invariant lists.size == old lists.size
+    invariant every finding, listed in lists {
+      every id: DishId {
+        listed.has(id)
+          == ((old lists)[finding].has(id) or (id == added and findings[..at].has(finding)))
+      }
+    }
+
+    lists[next].push(added)
+  }
+}
+
+fn Report.describe_finding(self, id: FindingId, suspects: [DishId], stops: [DishId]) -> Text {
   finding = @lineage.findings[id]
   found = "{@name(finding.dish)} was found contaminated on {finding.date}"
   var text = "Finding {id + 1} (line {finding.line}): {found}\n"
   if not finding.note.is_empty() { text.add("  Note: {finding.note}\n") }
   text.add("  Reaches back to: {@describe_origin(@suspicion.origins[id])}\n")
-  text.add(list_names("Suspect", reach.suspects))
-  text.add(list_names("Stops at clean isolations", reach.stops))
+  text.add(@list_names("Suspect", suspects))
+  text.add(@list_names("Stops at clean isolations", stops))
   text + "\n"
 }
 
@@ -78,21 +162,45 @@ fn Report.describe_origin(self, id: DishId) -> Text {
   "{dish.name}, made from the clean isolation {@name(parent)}"
 }
 
-fn list_names(heading: Str, names: [Str]) -> Text {
-  if names.is_empty() { return "" }
+fn Report.list_names(self, heading: Str, ids: [DishId]) -> Text {
+  if ids.is_empty() { return "" }
+  names = ids.map(id => @name(id))
   rows = wrapping.at_spaces("{heading}: {names.join(", ")}", list_width, word => F64(word.size))
   "  {rows.join("\n    ")}\n"
 }
 
-// A dish that's both contaminated and suspect counts as contaminated.
-fn Report.totals(self) -> Text {
-  dishes = @lineage.dishes.size
-  flagged = @suspicion.flags.count(findings => not findings.is_empty())
-  contaminated = Set.of(@lineage.findings.map(finding => finding.dish)).size
+fn Report.totals(self) -> Totals {
+  spec ids = range_list(0, @lineage.dishes.size)
+  claim result.contaminated == ids.count(id => @is_contaminated(id))
+  claim result.suspect == ids.count(id => @flags_of(id).size > 0 and not @is_contaminated(id))
+  claim result.not_flagged == ids.count(id => @flags_of(id).size == 0)
+  claim result.contaminated + result.suspect + result.not_flagged == @lineage.dishes.size
+
+  var totals = Totals {}
+  for id, flags in @suspicion.flags {
+    invariant totals.contaminated == ids[..id].count(done => @is_contaminated(done))
+    invariant totals.suspect
+      == ids[..id].count(done => @flags_of(done).size > 0 and not @is_contaminated(done))
+    invariant totals.not_flagged == ids[..id].count(done => @flags_of(done).size == 0)
+
+    if flags.is_empty() {
+      totals.not_flagged += 1
+    } else if flags.any(finding => @found_in(finding) == id) {
+      totals.contaminated += 1
+    } else {
+      totals.suspect += 1
+    }
+  }
+
+  totals
+}
+
+fn Report.describe_totals(self) -> Text {
+  totals = @totals()
   counts = [
-    "{contaminated.with_commas()} contaminated",
-    "{(flagged - contaminated).with_commas()} suspect",
-    "{(dishes - flagged).with_commas()} not flagged",
+    "{totals.contaminated.with_commas()} contaminated",
+    "{totals.suspect.with_commas()} suspect",
+    "{totals.not_flagged.with_commas()} not flagged",
   ]
-  "{dishes.with_noun("dish", "dishes")}: {counts.join(", ")}\n"
+  "{@lineage.dishes.size.with_noun("dish", "dishes")}: {counts.join(", ")}\n"
 }

@@ -62,3 +62,42 @@ proof fn forward_keeps_its_side(dishes: [Dish], barrier: DishId, from: Int, id: 
     forward_keeps_its_side(dishes, barrier, from, parent)
   }
 }
+
+// A slip in a date can't hide a suspect dish, or condemn a good one.
+pub proof fn dates_never_change_a_flag(
+  first: Lineage,
+  second: Lineage,
+  id: DishId,
+  finding: FindingId,
+) {
+  require have_same_ancestry(first.dishes, second.dishes), id < first.dishes.size
+  require finding < first.findings.size, finding < second.findings.size
+  require first.findings[finding].dish == second.findings[finding].dish
+  claim assess(first).flags[id].has(finding) == assess(second).flags[id].has(finding)
+
+  spec found = first.findings[finding].dish
+  prove every turn in 0..first.dishes.size {
+    reaches_back(first.dishes, found, turn) == reaches_back(second.dishes, found, turn)
+      and reaches_forward(first.dishes, turn, id) == reaches_forward(second.dishes, turn, id)
+  } by {
+    only_ancestry_counts(first.dishes, second.dishes, found, turn)
+    only_ancestry_counts(first.dishes, second.dishes, id, turn)
+  }
+}
+
+spec fn have_same_ancestry(first: [Dish], second: [Dish]) -> Bool {
+  first.size == second.size and every id, dish in first {
+    dish.parent == second[id].parent and dish.is_isolation == second[id].is_isolation
+  }
+}
+
+proof fn only_ancestry_counts(first: [Dish], second: [Dish], id: Int, turn: Int) {
+  require have_same_ancestry(first, second)
+  decreases max(id, 0)
+  claim reaches_back(first, id, turn) == reaches_back(second, id, turn)
+  claim reaches_forward(first, turn, id) == reaches_forward(second, turn, id)
+
+  if first.get(id) is some(dish) and dish.parent is some(parent) and parent < id {
+    only_ancestry_counts(first, second, parent, turn)
+  }
+}

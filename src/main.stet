@@ -22,6 +22,16 @@ fn report_problems(source: Str, problems: [Problem]) -> u8 {
 }
 
 fn main() -> u8 {
+  // A file that's refused gives no part of a tree.
+  claim if linking.link failed _ { result == 1 and io.printed() == "" }
+
+  // Success means that the report on all of the input was printed, and nothing else.
+  claim every io.Reader.read_all returned input {
+    if result == 0 {
+      io.printed() == report.write(linking.link(notation.read(input)))
+    }
+  }
+
   options = cli.read<Options>("lineage") catch e { return cli.report(e) }
   file = io.reader_or_stdin(options.file?.path()).read_all() catch e {
     return io.report(2, "lineage: {e}")

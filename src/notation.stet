@@ -67,19 +67,49 @@ const blanks = ascii_set(" \t")
 const word_ends = ascii_set(" \t>#")
 const name_bytes = ascii_set_where(c => c is 'a'..='z' | 'A'..='Z' | '0'..='9' | '-' | '_')
 
+// Something other than blanks comes before any comment.
+spec fn has_writing(line: [u8]) -> Bool {
+  any at, byte in line {
+    byte is not ' ' | '\t' | '\r' | '#' and every earlier in 0..at { line[earlier] != '#' }
+  }
+}
+
+spec fn Labels.accounts_for(self, line: Int) -> Bool {
+  (any transfer in @transfers { transfer.made.at.line == line })
+    or (any finding in @findings { finding.dish.at.line == line })
+    or any problem in @problems { problem.at.line == line }
+}
+
 pub fn read(file: [u8]) -> Labels {
+  // No line is skipped: each gives a label or a problem. What it gives is only tested.
+  spec lines = (file.strip_prefix(byte_order_mark) else file).parts('\n')
+  claim every index, line in lines {
+    if has_writing(line) { result.accounts_for(index + 1) }
+  }
+
   var labels = Labels {}, number = 0
   for line in (file.strip_prefix(byte_order_mark) else file).split('\n') {
-    number += 1
-    labels.add_line(line.strip_suffix("\r") else line, number) catch problem {
-      labels.problems.push(problem)
+    invariant 0 <= number <= lines.size and _rest.remaining() == lines[number..]
+    invariant every index in 0..number {
+      if has_writing(lines[index]) { labels.accounts_for(index + 1) }
     }
+
+    number += 1
+    bytes = line.strip_suffix("\r") else line
+    prove if has_writing(line) { has_writing(bytes) }
+    labels.add_line(bytes, number) catch problem { labels.problems.push(problem) }
   }
 
   labels
 }
 
 fn Labels.add_line(edit self, bytes: [u8], number: Int) {
+  claim if succeeds and has_writing(bytes) { @accounts_for(number) }
+  claim if fails problem { problem.at.line == number }
+  claim every other: Int {
+    if (old self).accounts_for(other) { @accounts_for(other) }
+  }
+
   var line = Line { number, scanner: scan.new(printable_text(bytes, number)) }
   if line.is_finished() { return }
   if line.eat("!") { @findings.push(line.finding()) } else { @transfers.push(line.transfer()) }
@@ -88,6 +118,9 @@ fn Labels.add_line(edit self, bytes: [u8], number: Int) {
 // Comments are checked too, because a stray CR in one could hide a label that an editor shows on a
 // line of its own.
 fn printable_text(bytes: [u8], line: Int) -> Str {
+  claim if succeeds { result.bytes == bytes }
+  claim if fails problem { problem.at.line == line }
+
   var offset = 0, column = 1
   while offset < bytes.size {
     at = Position { line, column }

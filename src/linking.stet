@@ -28,8 +28,7 @@ pub fn link(labels: Labels) -> Lineage {
   prove problems.is_empty() == not has_bad_label(labels)
   prove reports_each_bad_label(problems, labels)
 
-  // The walk decides whether there's a cycle, so a dish can't be dropped by a search that missed
-  // it.
+  // The walk is proved, so it decides whether there's a cycle. The search only says where.
   walked = walk.depth_first(linker.parents(), linker.drafts.map(draft => draft.transfer.date))
   has_cycle = walked.positions.has(none)
   prove if problems.is_empty() { has_cycle == has_circle(labels.transfers) } by {
@@ -113,13 +112,10 @@ fn declare_all(transfers: [Transfer]) -> (Linker, List<Problem>) {
 
   var linker = Linker {}, problems = List<Problem>()
   for next, transfer in transfers {
-    invariant linker.knows_each_label()
     invariant every name: Text {
       linker.transfers.has(name) == any index in 0..next { transfers[index].made.name == name }
     }
 
-    invariant every draft in linker.drafts { transfers.has(draft.transfer) }
-    invariant problems.is_empty() or has_duplicate(transfers)
     invariant every index in 0..next {
       if is_duplicate(transfers, index) {
         is_reported(problems, transfers[index].made)
@@ -129,7 +125,6 @@ fn declare_all(transfers: [Transfer]) -> (Linker, List<Problem>) {
     }
 
     made = transfer.made
-    prove linker.transfers.has(made.name) == is_duplicate(transfers, next)
     if linker.transfers.get(made.name) is some(first) {
       message = "duplicate name: {made.name} is already made on line {first.made.at.line}"
       problems.push(problem_at(made, message))
@@ -154,6 +149,7 @@ fn Linker.declare(edit self, transfer: Transfer) {
     @transfers.has(name) == (name == transfer.made.name or (old @transfers).has(name))
   }
 
+  // A new label's dishes are new too, so none of them replaces another in the index.
   prove every draft in @drafts { not transfer.makes(draft.name) } by {
     notation.one_label_for_a_dish(transfer, draft.transfer, draft.name)
   }
@@ -173,8 +169,6 @@ fn Linker.add_drafts(edit self, names: [Text], transfer: Transfer) {
 
   for next, name in names {
     invariant @drafts == old @drafts + names[..next].map(done => Draft { name: done, transfer })
-    invariant every index in next..names.size { not @ids.has(names[index]) }
-    invariant every index in 0..next { @ids.get(names[index]) == old @drafts.size + index }
 
     @ids[name] = @drafts.size
     @drafts.push(Draft { name, transfer })
@@ -275,19 +269,11 @@ fn Linker.build(self, labels: Labels, walked: Walk) -> Lineage {
   claim is_tree_of(result, labels)
 
   dishes = walked.order.map(id => @linked_dish(id, walked))
-  prove every at, dish in dishes { dish.name == @drafts[walked.order[at]].name }
   prove every id, draft in @drafts {
     walked.positions[id] is some(at) and at < dishes.size and dishes[at].name == draft.name
   }
 
-  prove every at, dish in dishes { is_dish_of(dishes, dish, @drafts[walked.order[at]].transfer) }
-  prove every id, draft in @drafts {
-    walked.positions[id] is some(at) and is_dish_of(dishes, dishes[at], draft.transfer)
-  }
-
-  prove invents_no_dish(dishes, labels.transfers)
   prove loses_no_dish(dishes, labels.transfers)
-  prove repeats_no_dish(dishes)
   Lineage { dishes, findings: labels.findings.map(finding => @linked_finding(finding, walked)) }
 }
 

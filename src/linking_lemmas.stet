@@ -13,9 +13,7 @@ proof fn only_a_circle_is_left_out(linker: Linker, transfers: [Transfer], walked
       names.has(draft.name) == (walked.positions[id] is none)
     }
 
-    prove every name in names { is_left_out(linker, walked, name) }
     prove every name in names { comes_from_one_of(transfers, name, names) }
-    one_circle_is_enough(transfers, names)
   } else {
     prove every names: List<Text> { not is_circle(transfers, names) } by {
       a_circle_is_left_out(linker, transfers, walked, names)
@@ -27,18 +25,13 @@ spec fn is_left_out(linker: Linker, walked: Walk, name: Text) -> Bool {
   linker.ids.get(name) is some(id) and id < walked.positions.size and walked.positions[id] is none
 }
 
-proof fn one_circle_is_enough(transfers: [Transfer], names: List<Text>) {
-  require is_circle(transfers, names), names.size <= 1 << 48
-  claim has_circle(transfers)
-}
-
 proof fn a_circle_is_left_out(linker: Linker, transfers: [Transfer], walked: Walk, names: [Text]) {
   require linker.has_dishes_of(transfers), walk.is_walk_of(walked, linker.parent_ids())
   claim if is_circle(transfers, names) { walked.positions.has(none) }
 
   if is_circle(transfers, names) {
-    prove comes_from_one_of(transfers, names[0], names)
-    prove linker.ids.has(names[0])
+    // Any one of its dishes will do. A label makes it, so it has a draft.
+    prove comes_from_one_of(transfers, names[0], names) and linker.ids.has(names[0])
     spec id = linker.ids[names[0]]
     if walked.positions[id] is some(at) {
       none_of_a_circle_is_visited(linker, transfers, walked, names, at)
@@ -63,6 +56,4 @@ proof fn none_of_a_circle_is_visited(
   if linker.parent_ids()[id] is some(parent) and walked.positions[parent] is some(earlier) {
     none_of_a_circle_is_visited(linker, transfers, walked, names, earlier)
   }
-
-  prove not comes_from_one_of(transfers, linker.drafts[id].name, names)
 }

@@ -36,7 +36,8 @@ spec fn has_bad_label(labels: Labels) -> Bool {
     or any finding in labels.findings { has_bad_dish(labels.transfers, finding) }
 }
 
-// Each of these dishes comes from one of them, so going back from them never ends.
+// Each of these dishes comes from one of them, so going back from them never ends. They may include
+// a cycle's descendants.
 spec fn is_circle(transfers: [Transfer], names: [Text]) -> Bool {
   names.size > 0 and every name in names { comes_from_one_of(transfers, name, names) }
 }

@@ -1,6 +1,4 @@
 // Reads the notation, one label to a line. This module knows nothing of how labels relate.
-part notation_lemmas
-
 import scan { Position, Scanner }
 import time { Date }
 
@@ -30,6 +28,11 @@ pub spec fn Transfer.makes(self, name: [u8]) -> Bool {
   any number in 1..=size { name == @made.name + "." + signed_decimal(number) }
 }
 
+// A dish's name says which label made it.
+pub proof fn one_label_for_a_dish(first: Transfer, second: Transfer, name: [u8]) {
+  claim if first.makes(name) and second.makes(name) { first.made.name == second.made.name }
+}
+
 pub fn Transfer.dish_names(self) -> List<Text> {
   claim every name: Text { result.has(name) == @makes(name) }
   claim every later, name in result {
@@ -40,13 +43,6 @@ pub fn Transfer.dish_names(self) -> List<Text> {
   names = List.filled_by(size, index => "{@made.name}.{index + 1}")
   prove every number in 1..=size {
     names[number - 1] == @made.name + "." + signed_decimal(number)
-  }
-
-  prove every index, name in names { name == @made.name + "." + signed_decimal(index + 1) }
-  prove every later, name in names {
-    every earlier in 0..later { names[earlier] != name }
-  } by {
-    numbers_tell_dishes_apart(@made.name, earlier + 1, later + 1)
   }
 
   names
@@ -90,13 +86,9 @@ pub fn read(file: [u8]) -> Labels {
   var labels = Labels {}, number = 0
   for line in (file.strip_prefix(byte_order_mark) else file).split('\n') {
     invariant 0 <= number <= lines.size and _rest.remaining() == lines[number..]
-    invariant every index in 0..number {
-      if has_writing(lines[index]) { labels.accounts_for(index + 1) }
-    }
 
     number += 1
     bytes = line.strip_suffix("\r") else line
-    prove if has_writing(line) { has_writing(bytes) }
     labels.add_line(bytes, number) catch problem { labels.problems.push(problem) }
   }
 

@@ -25,9 +25,7 @@ type Report { lineage: read Lineage, suspicion: Suspicion }
 
 fn Report.new(lineage: Lineage) -> Report {
   assessed = suspicion.assess(lineage)
-  prove every id, finding in lineage.findings { assessed.flags[finding.dish].has(id) } by {
-    suspicion.a_found_dish_is_flagged(lineage, id)
-  }
+  prove every id, finding in lineage.findings { assessed.flags[finding.dish].has(id) }
 
   Report { lineage, suspicion: assessed }
 }
@@ -84,7 +82,6 @@ fn Report.suspects(self) -> List<List<DishId>> {
 
   var lists = List.filled(@lineage.findings.size, List<DishId>())
   for next, flags in @suspicion.flags {
-    invariant lists.size == @lineage.findings.size
     invariant every finding, listed in lists {
       every id: DishId {
         listed.has(id)
@@ -107,7 +104,6 @@ fn Report.stops(self) -> List<List<DishId>> {
 
   var lists = List.filled(@lineage.findings.size, List<DishId>())
   for next, dish in @lineage.dishes {
-    invariant lists.size == @lineage.findings.size
     invariant every finding, listed in lists {
       every id: DishId {
         listed.has(id) == (id < next and @is_isolated_from(id, finding))
@@ -130,17 +126,7 @@ fn add_to_lists(edit lists: List<List<DishId>>, findings: [FindingId], added: Di
     }
   }
 
-  for at, next in findings {
-    invariant lists.size == old lists.size
-    invariant every finding, listed in lists {
-      every id: DishId {
-        listed.has(id)
-          == ((old lists)[finding].has(id) or (id == added and findings[..at].has(finding)))
-      }
-    }
-
-    lists[next].push(added)
-  }
+  for next in findings { lists[next].push(added) }
 }
 
 fn Report.describe_finding(self, id: FindingId, suspects: [DishId], stops: [DishId]) -> Text {
@@ -178,7 +164,6 @@ fn Report.totals(self) -> Totals {
 
   var totals = Totals {}
   for id, flags in @suspicion.flags {
-    invariant totals.contaminated == ids[..id].count(done => @is_contaminated(done))
     invariant totals.suspect
       == ids[..id].count(done => @flags_of(done).size > 0 and not @is_contaminated(done))
     invariant totals.not_flagged == ids[..id].count(done => @flags_of(done).size == 0)

@@ -79,25 +79,11 @@ pub proof fn dates_never_change_a_flag(
   prove every turn in 0..first.dishes.size {
     reaches_back(first.dishes, found, turn) == reaches_back(second.dishes, found, turn)
       and reaches_forward(first.dishes, turn, id) == reaches_forward(second.dishes, turn, id)
-  } by {
-    only_ancestry_counts(first.dishes, second.dishes, found, turn)
-    only_ancestry_counts(first.dishes, second.dishes, id, turn)
   }
 }
 
 spec fn have_same_ancestry(first: [Dish], second: [Dish]) -> Bool {
   first.size == second.size and every id, dish in first {
     dish.parent == second[id].parent and dish.is_isolation == second[id].is_isolation
-  }
-}
-
-proof fn only_ancestry_counts(first: [Dish], second: [Dish], id: Int, turn: Int) {
-  require have_same_ancestry(first, second)
-  decreases max(id, 0)
-  claim reaches_back(first, id, turn) == reaches_back(second, id, turn)
-  claim reaches_forward(first, turn, id) == reaches_forward(second, turn, id)
-
-  if first.get(id) is some(dish) and dish.parent is some(parent) and parent < id {
-    only_ancestry_counts(first, second, parent, turn)
   }
 }

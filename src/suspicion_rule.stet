@@ -64,6 +64,7 @@ proof fn origin_is_enough(dishes: [Dish], found: Int) {
       }
     }
   } by {
+    // The origin reaches forward to the turn, and so to all that the turn does.
     origin_reaches_trace(dishes, found, turn)
   }
 }

@@ -17,8 +17,6 @@ pub fn depth_first(parents: [Size?], dates: [Date]) -> Walk {
   var stack = copy families.founders
   var order = List<Size>(), positions: List<Size?> = List.filled(parents.size, none)
   while stack.pop() is some(next) {
-    invariant positions.size == parents.size
-    invariant every at, id in order { id < parents.size and positions[id] == at }
     invariant every id, position in positions {
       if position is some(at) {
         at < order.size and order[at] == id and is_visited_before(positions, parents[id], at)
@@ -71,13 +69,7 @@ fn newest_first(dates: [Date]) -> List<Size> {
   }
 
   var ids = List<Size>()
-  for next in 0..dates.size {
-    invariant every id: Size {
-      ids.count_of(id) == if id < next { 1 } else { 0 }
-    }
-
-    ids.push(next)
-  }
+  for next in 0..dates.size { ids.push(next) }
 
   ids.sort_by(id => dates[id])
   ids.reverse()
@@ -95,8 +87,6 @@ fn group_by_parent(parents: [Size?], ids: [Size]) -> Families {
 
   var founders = List<Size>(), children = List.filled(parents.size, List<Size>())
   for at, id in ids {
-    invariant children.size == parents.size
-    invariant are_children_of(founders, none, parents, ids[..at])
     invariant every parent, listed in children {
       are_children_of(listed, parent, parents, ids[..at])
     }

@@ -27,3 +27,8 @@
 
 - Siblings, and founders, are listed by date. Those of one day are in the order of the file.
 - Findings are numbered in the order of the file. A dish can have several, and each counts.
+- A finding's lists name each dish before its descendants, and those before its next sibling.
+- Mistakes are reported together, by line and then by column. A cycle is reported once, on the first
+  of its lines, and a duplicate name on each label after the first that makes it.
+- A malformed or duplicate label makes no dish, so a label that names a dish which only it would
+  have made is reported too.

@@ -91,15 +91,47 @@ The exit code is 0 if the tree was printed, with or without findings, 1 for mist
 
 ## What's proved, and what's tested
 
+**Proved,** of the reading of any file:
+
+- No line is skipped. Each that has more than blanks and a comment gives a label or a mistake.
+  Whether it gives the right one, and at which column, is only tested.
+
+**Proved,** of any labels, as they were read:
+
+- They are refused if there's a malformed line, a duplicate name, a missing parent, a finding in a
+  missing dish, an impossible date or circular ancestry. No others are refused.
+- Each of those mistakes, other than a cycle, has a problem listed at its line and column. Where a
+  cycle is listed, and that nothing else is, are only tested.
+- If they're accepted, the tree has each dish that they make, once, and no other. Each has its
+  label's parent, date and isolation mark.
+- The tree has just their findings, in their order, each with its dish, date, line and note.
+
 **Proved,** of the flags that are worked out for any tree and any findings:
 
 - A dish is flagged by exactly the findings that reach it under the rule above.
 - A dish that was found contaminated is flagged by that finding, even if it was declared clean.
 - An ordinary transfer from a flagged dish has all of that dish's flags.
 - No finding flags a dish in another family, or on the other side of a clean isolation.
+- Dates never change a flag.
+- The dish that's chosen for a finding's "Reaches back to" is the one where the rule stops going
+  back. Those for "Suspect" are exactly the other dishes that it flags, and those for "Stops at clean
+  isolations" are exactly the isolations made from a dish that it flags.
+- The totals count each dish once, as contaminated, suspect or not flagged.
 
-**Checked on every run:** the tree has no cycle, and each parent and each finding's dish is in it.
+**Proved,** of the command:
 
-**Only tested:** reading the labels, building the tree from them, reporting mistakes, and printing
-the tree, the flags and the findings. The printed parents and flags are compared with a slow model's
-on generated files, and the built program is run on files of 200,000 dishes.
+- If the labels are refused, it exits with 1 and prints nothing on standard output.
+- If it reads its input and exits with 0, it has printed all of the text that it made of that input,
+  and nothing else.
+
+The proofs don't rule out a crash, or running out of memory or time.
+
+**Checked on every run:** the finished tree has no cycle, and each parent and each finding's dish is
+in it. No label makes a name that has a dot.
+
+**Only tested:** what each label is read as, the order of siblings and of mistakes, and all that
+turns the tree, the flags, the lists, the totals and the mistakes into text. The tests have a slow
+model, in src/model_*.tests, with its own reader, list of mistakes and report. On generated and
+damaged files, the program has to give the model's report byte for byte, or else just the model's
+mistakes, by kind, line and column. The rest of each message has only fixed examples. The built
+program is run on files of 200,000 dishes.

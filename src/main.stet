@@ -12,10 +12,14 @@ data Options { file: cli.File? }
 
 Options is cli.Cli { file as "FILE" }
 
+fn describe_problem(source: Str, problem: Problem) -> Text {
+  "{source}:{problem.at.line}:{problem.at.column}: {problem.message}"
+}
+
 fn report_problems(source: Str, problems: [Problem]) -> u8 {
-  for problem in problems {
-    io.print_error("{source}:{problem.at.line}:{problem.at.column}: {problem.message}")
-  }
+  claim every problem in problems { io.print_error(describe_problem(source, problem)) called }
+
+  for problem in problems { io.print_error(describe_problem(source, problem)) }
 
   io.print_error("lineage: {problems.size.with_noun("problem")}, so no tree was printed")
   1
@@ -24,6 +28,9 @@ fn report_problems(source: Str, problems: [Problem]) -> u8 {
 fn main() -> u8 {
   // A file that's refused gives no part of a tree.
   claim if linking.link failed _ { result == 1 and io.printed() == "" }
+
+  // Every mistake that's found is passed on to the grower.
+  claim after linking.link failed refused { report_problems(problems: refused.problems) called }
 
   // Success means that the report on all of the input was printed, and nothing else.
   claim every io.Reader.read_all returned input {

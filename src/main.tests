@@ -44,6 +44,20 @@ test "a problem is reported with its file, line and column" with scenarios {
   })
 }
 
+test "every problem is printed once, in order, and counted" with scenarios {
+  count = each(2, 3, 500)
+  var labels = "", stderr = ""
+  for line in 1..=count {
+    labels.add("!A{line} 2026-01-04\n")
+    stderr.add("labels.txt:{line}:2: missing dish: no valid label makes a dish named A{line}\n")
+  }
+
+  stderr.add("lineage: {count} problems, so no tree was printed\n")
+  with_labels(labels, () => {
+    expect run_command("labels.txt") == CommandResult { exit_code: 1, stderr }
+  })
+}
+
 test "a file that can't be read, or a wrong option, exits with 2" with scenarios {
   with_labels("", () => {
     expect run_command("x")

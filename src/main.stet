@@ -39,6 +39,19 @@ fn main() -> u8 {
     }
   }
 
+  // If its arguments are accepted, it can't succeed without reading its input to the end.
+  claim if result == 0 { cli.read<Options> failed _ or io.Reader.read_all returned _ }
+
+  // The labels that are judged are those of the input.
+  claim before linking.link(labels) {
+    any io.Reader.read_all returned input { labels == notation.read(input) }
+  }
+
+  // A good file is never turned away, unless its report can't be written.
+  claim every io.Reader.read_all returned _ {
+    result == if linking.link failed _ { 1 } else if io.with_stdout failed _ { 3 } else { 0 }
+  }
+
   options = cli.read<Options>("lineage") catch e { return cli.report(e) }
   file = io.reader_or_stdin(options.file?.path()).read_all() catch e {
     return io.report(2, "lineage: {e}")

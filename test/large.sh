@@ -11,6 +11,10 @@ awk 'BEGIN {
 test "$(tail -n 1 out)" = '200,000 dishes: 1 contaminated, 149,998 suspect, 50,001 not flagged'
 test "$(grep -c 'SUSPECT (finding 1 in D199999)$' out)" = 149998
 
+# A pipe hands the file over in pieces, and the finding is in the last of them.
+cat deep | "$PROGRAM" > piped
+cmp out piped
+
 awk 'BEGIN {
   print ">R 2026-01-01"
   for (i = 0; i < 200; i++) {

@@ -59,7 +59,9 @@ Write one label on each line, in any order.
 
 - A name is made of A-Z, a-z, 0-9, `-` and `_`. Case matters, and each name is made only once.
 - `#` begins a comment. A finding's comment is printed as its note.
-- The file is UTF-8 text, with no control characters other than tabs and line endings.
+- The file is UTF-8 text, with no control characters other than tabs and line endings. Nor can it
+  have Unicode's line and paragraph separators, its marks of text direction (such as U+200F), or the
+  private codes U+10FE80 to U+10FEFF. That goes for comments too.
 
 ## What is flagged
 

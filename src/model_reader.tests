@@ -49,7 +49,16 @@ fn plain_text(bytes: [u8], line: Int) -> Text {
 }
 
 fn is_plain_text(bytes: [u8]) -> Bool {
-  bytes.utf8() is some(text) and text.char_list().all(c => c == '\t' or not c.is_unsafe_to_print())
+  bytes.utf8() is some(text) and text.char_list().all(char => not is_forbidden(Int(char)))
+}
+
+table is_forbidden(code_point: Int) -> Bool {
+  0x00..=0x08 or 0x0a..=0x1f or 0x7f..=0x9f => true  // Control characters, other than the tab.
+  0x2028 or 0x2029                          => true  // The line and paragraph separators.
+  0x061c or 0x200e or 0x200f                => true  // Marks of the direction of text,
+  0x202a..=0x202e or 0x2066..=0x2069        => true  // and changes to it.
+  0x10fe80..=0x10feff                       => true  // Private codes that stand for invalid bytes.
+  else                                      => false
 }
 
 fn tokens_of(label: Str, line: Int) -> List<Token> {

@@ -99,6 +99,12 @@ test "a line has to be printable text" {
   expect_malformed(concat(["A>", [u8(0xff)]]), 3, "this isn't UTF-8 text")
 }
 
+test "no kind of line break can hide a finding in a comment" {
+  line_break = each("\r", "\u{b}", "\u{c}", "\u{85}", "\u{2028}", "\u{2029}")
+  expect read(">A 2026-01-04 #{line_break}!A 2026-01-05").problems.map(problem => problem.at)
+    == [Position { line: 1, column: 16 }]
+}
+
 test "reading goes on after a malformed label" {
   labels = read("?\n>A 2026-01-04\nA>\n")
   expect labels.problems.map(problem => problem.at.line) == [1, 3]
@@ -145,6 +151,13 @@ test "a label with any byte changed, added or lost is read or refused as the mod
       expect_read_as_model(concat([before, [u8(byte)], after]))
       expect_read_as_model(concat([before, [u8(byte)], label[at..]]))
     }
+  }
+}
+
+test "so is a note with any character in it" {
+  plane = each(0..=16)
+  for code in plane * 0x10000..(plane + 1) * 0x10000 {
+    if Char.of(u32(code)) is some(char) { expect_read_as_model("!A 2026-01-04 #{char}.") }
   }
 }
 

@@ -89,7 +89,8 @@ suspect dish look safe.
     lineage: 1 problem, so no tree was printed
 
 The exit code is 0 if the tree was printed, with or without findings, 1 for mistakes in the labels,
-2 for a wrong argument or a file that can't be read, and 3 if the output couldn't be written.
+2 for a wrong argument or a file that can't be read, and 3 if the tree couldn't be written. But if
+the reader of a pipe leaves early, as with `| head`, the command stops quietly with 141.
 
 ## What's proved, and what's tested
 

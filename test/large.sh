@@ -15,6 +15,11 @@ test "$(grep -c 'SUSPECT (finding 1 in D199999)$' out)" = 149998
 cat deep | "$PROGRAM" > piped
 cmp out piped
 
+# This report is more than a pipe holds, so head leaves while it's still being written.
+{ code=0; "$PROGRAM" deep 2> err || code=$?; echo "$code" > code; } | head -n 1 > /dev/null
+test "$(cat code)" = 141
+test ! -s err
+
 awk 'BEGIN {
   print ">R 2026-01-01"
   for (i = 0; i < 200; i++) {

@@ -16,6 +16,30 @@ pub proof fn only_an_isolation_sheds_a_flag(lineage: Lineage, id: DishId, findin
   }
 }
 
+// Nor does the dish that it may have come from, unless one of the two was declared clean.
+pub proof fn only_an_isolation_spares_a_parent(lineage: Lineage, id: DishId, finding: FindingId) {
+  require id < lineage.dishes.size, finding < lineage.findings.size
+  claim if lineage.dishes[id].parent is some(parent) and assess(lineage).flags[id].has(finding) {
+    assess(lineage).flags[parent].has(finding)
+      or lineage.dishes[id].is_isolation
+      or lineage.dishes[parent].is_isolation
+  }
+
+  spec found = lineage.findings[finding].dish
+  origin_is_enough(lineage.dishes, found)
+  origin_is_at_a_barrier(lineage.dishes, found)
+}
+
+proof fn origin_is_at_a_barrier(dishes: [Dish], found: DishId) {
+  require parents_come_first(dishes), found < dishes.size
+  decreases found
+  claim if dishes[origin_of(dishes, found)].parent is some(parent) {
+    dishes[origin_of(dishes, found)].is_isolation or dishes[parent].is_isolation
+  }
+
+  if dishes[found].parent is some(parent) { origin_is_at_a_barrier(dishes, parent) }
+}
+
 // Nobody throws a dish out for a finding in another family, or beyond a clean isolation: a flagged
 // dish and the dish that was found are on the same side of every founder and isolation.
 pub proof fn no_flag_crosses_a_barrier(

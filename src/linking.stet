@@ -151,6 +151,7 @@ fn Linker.declare(edit self, transfer: Transfer) {
 
   // A new label's dishes are new too, so none of them replaces another in the index.
   prove every draft in @drafts { not transfer.makes(draft.name) } by {
+    // Two labels that made the same dish would have the same name.
     notation.one_label_for_a_dish(transfer, draft.transfer, draft.name)
   }
 

@@ -25,9 +25,7 @@ pub proof fn only_an_isolation_spares_a_parent(lineage: Lineage, id: DishId, fin
       or lineage.dishes[parent].is_isolation
   }
 
-  spec found = lineage.findings[finding].dish
-  origin_is_enough(lineage.dishes, found)
-  origin_is_at_a_barrier(lineage.dishes, found)
+  origin_is_at_a_barrier(lineage.dishes, lineage.findings[finding].dish)
 }
 
 proof fn origin_is_at_a_barrier(dishes: [Dish], found: DishId) {

@@ -103,8 +103,8 @@ the reader of a pipe leaves early, as with `| head`, the command stops quietly w
 
 - They are refused if there's a malformed line, a duplicate name, a missing parent, a finding in a
   missing dish, an impossible date or circular ancestry. No others are refused.
-- Each of those mistakes, other than a cycle, has a problem listed at its line and column. Where a
-  cycle is listed, and that nothing else is, are only tested.
+- Each of those mistakes, other than a cycle, has a problem listed at its line and column. That a
+  cycle is listed at all, where it is, and that nothing else is listed, are only tested.
 - If they're accepted, the tree has each dish that they make, once, and no other. Each has its
   label's parent, date and isolation mark.
 - The tree has just their findings, in their order, each with its dish, date, line and note.
@@ -114,6 +114,7 @@ the reader of a pipe leaves early, as with `| head`, the command stops quietly w
 - A dish is flagged by exactly the findings that reach it under the rule above.
 - A dish that was found contaminated is flagged by that finding, even if it was declared clean.
 - An ordinary transfer from a flagged dish has all of that dish's flags.
+- A flagged dish's parent has all of its flags, unless one of the two is a clean isolation.
 - No finding flags a dish in another family, or on the other side of a clean isolation.
 - Dates never change a flag.
 - The dish that's chosen for a finding's "Reaches back to" is the one where the rule stops going
@@ -123,18 +124,21 @@ the reader of a pipe leaves early, as with `| head`, the command stops quietly w
 
 **Proved,** of the command:
 
-- If the labels are refused, it exits with 1 and prints nothing on standard output.
-- If it reads its input and exits with 0, it has printed all of the text that it made of that input,
-  and nothing else.
+- If the labels are refused, it exits with 1 and prints nothing on standard output. It sends a line
+  to standard error for each problem that was listed.
+- If they're accepted, it exits with 0, unless writing the output fails.
+- If its arguments ask for a tree and it exits with 0, it has read its input to the end. It has
+  printed all of the text that it made of that input, and nothing else. That the input is the file
+  that was named is only tested.
 
 The proofs don't rule out a crash, or running out of memory or time.
 
 **Checked on every run:** the finished tree has no cycle, and each parent and each finding's dish is
 in it. No label makes a name that has a dot.
 
-**Only tested:** what each label is read as, the order of siblings and of mistakes, and all that
-turns the tree, the flags, the lists, the totals and the mistakes into text. The tests have a slow
-model, in src/model_*.tests, with its own reader, list of mistakes and report. On generated and
-damaged files, the program has to give the model's report byte for byte, or else just the model's
-mistakes, by kind, line and column. The rest of each message has only fixed examples. The built
-program is run on files of 200,000 dishes.
+**Only tested:** what each label is read as, the order of siblings and of mistakes, that no flag or
+list names anything twice, and all that turns the tree, the flags, the lists, the totals and the
+mistakes into text. The tests have a slow model, in src/model_*.tests, with its own reader, list of
+mistakes and report. On generated and damaged files, the program has to give the model's report byte
+for byte, or else just the model's mistakes, by kind, line and column. The rest of each message has
+only fixed examples. The built program is run on files of 200,000 dishes.

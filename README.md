@@ -56,9 +56,10 @@ Write one label on each line, in any order.
 | `A>B 2026-02-01 x3` | Three dishes were made at once: B.1, B.2 and B.3. The size is x1 to x999. |
 | `B.2>C 2026-02-14 iso` | C is a clean isolation. With a batch size too, each of the dishes is one. |
 | `!B.1 2026-02-20 # green mold` | B.1 was found contaminated on that day. |
+| `~B.1 2026-03-01` | B.1 is gone: it was thrown out or used up that day. |
 
 - A name is made of A-Z, a-z, 0-9, `-` and `_`. Case matters, and each name is made only once.
-- `#` begins a comment. A finding's comment is printed as its note.
+- `#` begins a comment. A finding's comment is printed as its note, and no other is printed.
 - The file is UTF-8 text, with no control characters other than tabs and line endings. Nor can it
   have Unicode's line and paragraph separators, its marks of text direction (such as U+200F), or the
   private codes U+10FE80 to U+10FEFF. That goes for comments too.

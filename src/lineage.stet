@@ -5,7 +5,13 @@ import time { Date }
 pub type DishId = Size
 pub type FindingId = Size
 
-pub data Dish { name: Text, parent: DishId?, date: Date, is_isolation: Bool }
+pub data Dish {
+  name: Text,
+  parent: DishId?,
+  date: Date,
+  is_isolation: Bool,
+  gone: Date?,  // The day that it was thrown out or used up.
+}
 
 // A dish was found contaminated. The note may be empty.
 pub data Finding { dish: DishId, date: Date, line: Int, note: Text }

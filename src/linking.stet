@@ -1,10 +1,10 @@
 // Joins labels into a Lineage, or finds every reason that they don't make one.
-part linking_rule, linking_lemmas
+part linking_gone, linking_rule, linking_lemmas
 
 import graph { Graph }
 import time { Date }
 import ./lineage { Dish, DishId, Finding, Lineage }
-import ./notation { Labels, Mention, Problem, Transfer }
+import ./notation { Labels, Mention, Problem, Removal, Transfer }
 import ./walk { Walk }
 
 // The problems are in the order of the file.
@@ -22,7 +22,8 @@ pub fn link(labels: Labels) -> Lineage {
   claim if fails refused { reports_each_bad_label(refused.problems, labels) }
 
   (linker, duplicates) = declare_all(labels.transfers)
-  var problems = labels.problems + duplicates
+  (gone, bad_removals) = linker.record_removals(labels.removals)
+  var problems = labels.problems + duplicates + bad_removals
   problems += linker.check_parents(labels.transfers)
   problems += linker.check_findings(labels.findings)
   prove problems.is_empty() == not has_bad_label(labels)
@@ -40,7 +41,7 @@ pub fn link(labels: Labels) -> Lineage {
     fail Refused { problems: problems.sorted_by(each => (each.at.line, each.at.column)) }
   }
 
-  linker.build(labels, walked)
+  linker.build(labels, gone, walked)
 }
 
 // A dish that may have a missing parent, or be its own ancestor.
@@ -221,8 +222,11 @@ fn Linker.check_mention(self, mention: Mention, date: Date, role: Str) -> Proble
 
   draft = @drafts[id]
   if draft.transfer.date <= date { return none }
-  made = "{draft.name} is made on {draft.transfer.date} (line {draft.line()})"
-  problem_at(mention, "impossible date: {made}, which is after {date}")
+  problem_at(mention, draft.why_too_early(date))
+}
+
+fn Draft.why_too_early(self, date: Date) -> Text {
+  "impossible date: {@name} is made on {@transfer.date} (line {@line()}), which is after {date}"
 }
 
 // This is none for a founder, and for a parent that's missing.
@@ -264,12 +268,12 @@ fn Linker.describe_cycle(self, start: DraftId) -> Text {
   }
 }
 
-fn Linker.build(self, labels: Labels, walked: Walk) -> Lineage {
+fn Linker.build(self, labels: Labels, gone: Gone, walked: Walk) -> Lineage {
   proved require @has_dishes_of(labels.transfers)
   proved require walk.is_walk_of(walked, @parent_ids()) and not walked.positions.has(none)
   claim is_tree_of(result, labels)
 
-  dishes = walked.order.map(id => @linked_dish(id, walked))
+  dishes = walked.order.map(id => @linked_dish(id, gone, walked))
   prove every id, draft in @drafts {
     walked.positions[id] is some(at) and at < dishes.size and dishes[at].name == draft.name
   }
@@ -282,10 +286,16 @@ fn Linker.dish_id(self, mention: Mention, walked: Walk) -> DishId {
   walked.positions[@ids[mention.name]] else panic("every dish was visited")
 }
 
-fn Linker.linked_dish(self, id: DraftId, walked: Walk) -> Dish {
+fn Linker.linked_dish(self, id: DraftId, gone: Gone, walked: Walk) -> Dish {
   Draft { name, transfer } = @drafts[id]
   parent = transfer.parent.map(mention => @dish_id(mention, walked))
-  Dish { name, parent, date: transfer.date, is_isolation: transfer.is_isolation }
+  Dish {
+    name,
+    parent,
+    date: transfer.date,
+    is_isolation: transfer.is_isolation,
+    gone: gone.get(name)?.date,
+  }
 }
 
 fn Linker.linked_finding(self, finding: notation.Finding, walked: Walk) -> Finding {

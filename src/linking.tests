@@ -107,3 +107,27 @@ test "a finding needs one dish that has been made" {
     "4:2: impossible date: A.1 is made on 2026-01-04 (line 1), which is after 2026-01-03",
   ]
 }
+
+test "a dish that's gone has to have been made, by that day" {
+  expect problems_in(">A 2026-01-04 x2\n~B 2026-01-05\n~A 2026-01-05\n~A.1 2026-01-03") == [
+    "2:2: missing dish: no valid label makes a dish named B",
+    "3:2: missing dish: no dish is named A, and line 1 makes A.1 to A.2",
+    "4:2: impossible date: A.1 is made on 2026-01-04 (line 1), which is after 2026-01-03",
+  ]
+}
+
+test "a dish is gone once, and the first line that says so is given" {
+  expect problems_in("~A 2026-01-09\n>A 2026-01-04\n~A 2026-01-05\n~A 2026-01-09") == [
+    "3:2: already gone: A is gone on 2026-01-09 (line 1)",
+    "4:2: already gone: A is gone on 2026-01-09 (line 1)",
+  ]
+}
+
+test "a dish that isn't made is missing each time, and never already gone" {
+  missing = "missing dish: no valid label makes a dish named A"
+  expect problems_in("~A 2026-01-04\n~A 2026-01-05") == ["1:2: {missing}", "2:2: {missing}"]
+}
+
+test "a dish can be gone on the day that it's made, and be found contaminated later" {
+  expect problems_in(">A 2026-01-04\n~A 2026-01-04\n!A 2026-02-01").is_empty()
+}

@@ -144,7 +144,7 @@ fn expect_same_as_model(file: [u8]) {
 data Scribble { indent: Few, name: Letter, day: Few, action: Action }
 data DishName { letter: Letter, number: Few? }
 
-type Action = found(Few?) | made(parent: DishName?, batch_size: Few?)
+type Action = found(Few?) | gone(Few?) | made(parent: DishName?, batch_size: Few?)
 type Letter = a | b | c | d
 type Few = Int where 0 <= it <= 3  // No day, batch size or dish's number can be 0.
 
@@ -154,6 +154,7 @@ fn Scribble.text(self) -> Text {
   (gap, day) = (" ".repeat(@indent), "2026-01-0{@day}")
   match @action {
     :found(number) => "!{gap}{DishName { letter: @name, number }.text()} {day}"
+    :gone(number) => "~{gap}{DishName { letter: @name, number }.text()} {day}"
     :made(parent, size) => {
       "{gap}{parent?.text() else ""}>{@name.name} {day}{size.map(count => " x{count}") else ""}"
     }
@@ -172,7 +173,7 @@ test "so has every way to join three labels, on two days" {
   second = "{each(parents)}>B 2026-01-0{each(1, 2)} x2"
   for dish in parents {
     for day in 1..=2 {
-      for third in ["{dish}>A", "{dish}>B", "{dish}>C", "!{dish}"] {
+      for third in ["{dish}>A", "{dish}>B", "{dish}>C", "!{dish}", "~{dish}"] {
         expect_same_as_model("{first}\n{second}\n{third} 2026-01-0{day}")
         expect_same_as_model("{third} 2026-01-0{day}\n{second}\n{first}")
       }
@@ -233,5 +234,5 @@ test "so does one that's damaged anywhere by a byte of the notation, or loses a 
   index = each(0..example.size)
   (before, after) = (example[..index], example[index + 1..])
   expect_same_as_model(concat([before, after]))
-  for byte in "ABCDF0123x.>!# \n\r".bytes { expect_same_as_model(concat([before, [byte], after])) }
+  for byte in "ABCDF0123x.>!~# \n\r".bytes { expect_same_as_model(concat([before, [byte], after])) }
 }

@@ -1,6 +1,6 @@
 // The slow model's list of a file's mistakes. It shares no code with the program.
-import ./model_reader { Labels, Token }
-import ./model_report { Plate, plates_of }
+import ./model_reader { Labels, Removal, Token }
+import ./model_report { Plate, gone_on, plates_of }
 
 // The kind is the words that begin the message.
 pub data Mistake { line: Int, column: Int, kind: Text }
@@ -31,6 +31,10 @@ pub fn find(labels: Labels) -> List<Mistake> {
     in_mention(plates, label.dish, label.date, "missing dish")
   })
 
+  for index, label in labels.removals {
+    mistakes += in_removal(plates, label, labels.removals[..index])
+  }
+
   // A cycle is reported on the first of its lines.
   for plate in plates {
     above = ancestors(plates, plate)
@@ -45,6 +49,15 @@ pub fn find(labels: Labels) -> List<Mistake> {
 fn in_mention(plates: [Plate], name: Token, date: Str, if_missing: Str) -> Mistake? {
   named = plates.first_where(plate => plate.name == name.text) else return mistake(name, if_missing)
   if named.label.date > date { mistake(name, "impossible date") } else { none }
+}
+
+fn in_removal(plates: [Plate], label: Removal, earlier: [Removal]) -> List<Mistake> {
+  named = plates.filter(plate => label.dishes.has(plate.name))
+  var kinds = List<Text>()
+  if named.size < label.dishes.size { kinds.push("missing dish") }
+  if named.any(plate => label.date < plate.label.date) { kinds.push("impossible date") }
+  if named.any(plate => gone_on(earlier, plate.name) is not none) { kinds.push("already gone") }
+  kinds.map(kind => mistake(label.word, kind))
 }
 
 // This goes far enough to pass round any cycle.

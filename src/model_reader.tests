@@ -7,10 +7,12 @@ pub data Token { text: Text, line: Int, column: Int }
 // Dates stay as they were written, since YYYY-MM-DD sorts as text does.
 pub data Transfer { parent: Token?, made: Token, date: Text, batch_size: Int?, is_isolation: Bool }
 pub data Finding { dish: Token, date: Text, note: Text }
+pub data Removal { word: Token, dishes: List<Text>, date: Text }
 
 pub data Labels {
   transfers: List<Transfer> = [],
   findings: List<Finding> = [],
+  removals: List<Removal> = [],
   malformed: List<Token> = [],  // The first token that doesn't fit, on each line that has one.
 }
 
@@ -31,6 +33,7 @@ fn Labels.add(edit self, bytes: [u8], line: Int) {
   match tokens[0].text {
     "" => {}
     "!" => @findings.push(finding(tokens[1..], (comment else "").trim()))
+    "~" => @removals.push(removal(tokens[1..]))
     ">" => @transfers.push(transfer(none, tokens[1..]))
     else => {
       parent = tokens[0].checked(is_dish)
@@ -64,7 +67,7 @@ table is_forbidden(code_point: Int) -> Bool {
 fn tokens_of(label: Str, line: Int) -> List<Token> {
   var tokens = List<Token>(), is_in_word = false
   for index, char in label.char_list() {
-    is_mark = char == '>' or (char == '!' and tokens.is_empty())
+    is_mark = char == '>' or (char is '!' | '~' and tokens.is_empty())
     if char is ' ' | '\t' {
       is_in_word = false
     } else if is_in_word and not is_mark {
@@ -88,6 +91,13 @@ fn finding(tokens: [Token], note: Str) -> Finding {
   date = tokens[1].checked(is_date).text
   _ = tokens[2].checked(text => text.is_empty())
   Finding { dish, date, note }
+}
+
+fn removal(tokens: [Token]) -> Removal {
+  word = tokens[0].checked(is_dish)
+  date = tokens[1].checked(is_date).text
+  _ = tokens[2].checked(text => text.is_empty())
+  Removal { word, dishes: [word.text], date }
 }
 
 fn transfer(parent: Token?, tokens: [Token]) -> Transfer {

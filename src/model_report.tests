@@ -1,6 +1,6 @@
 // The slow model's report, for labels that have no mistakes. It's written from the words of
 // SPEC.md, NOTES.md and README.md, and shares no code with the program.
-import ./model_reader { Finding, Labels, Transfer }
+import ./model_reader { Finding, Labels, Removal, Transfer }
 
 pub data Plate { name: Text, label: Transfer }
 
@@ -22,8 +22,13 @@ pub fn plates_of(transfers: [Transfer]) -> List<Plate> {
   plates
 }
 
+// Only the first label counts.
+pub fn gone_on(removals: [Removal], name: Str) -> Text? {
+  removals.first_where(label => label.dishes.has(name))?.date
+}
+
 pub fn write(labels: Labels) -> Text {
-  var lab = Lab { plates: plates_of(labels.transfers) }
+  var lab = Lab { plates: plates_of(labels.transfers), removals: labels.removals }
   lab.traces = labels.findings.map(finding => lab.follow(finding))
   var text = ""
   for founder in lab.children(none) { text.add(lab.family(founder)) }
@@ -31,7 +36,7 @@ pub fn write(labels: Labels) -> Text {
   text + lab.totals()
 }
 
-type Lab { plates: List<Plate>, traces: List<Trace> = [] }
+type Lab { plates: List<Plate>, removals: List<Removal>, traces: List<Trace> = [] }
 type Trace { finding: Finding, oldest: Plate, reached: Set<Text> }
 
 fn Lab.named(self, name: Text?) -> Plate? { @plates.first_where(plate => plate.name == name) }
@@ -86,6 +91,7 @@ fn Lab.row(self, plate: Plate) -> Text {
 
   var row = "{plate.name}  {plate.label.date}"
   if plate.label.is_isolation { row.add("  clean isolation") }
+  if gone_on(@removals, plate.name) is some(day) { row.add("  gone {day}") }
   if not own.is_empty() { row.add("  CONTAMINATED ({own.join(", ")})") }
   if not others.is_empty() { row.add("  SUSPECT ({others.join(", ")})") }
   row

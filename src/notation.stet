@@ -51,10 +51,16 @@ pub fn Transfer.dish_names(self) -> List<Text> {
 // `!DISH DATE`. The note is the line's comment, and may be empty.
 pub data Finding { dish: Mention, date: Date, note: Text }
 
+// `~DISH DATE`: the dish was thrown out or used up that day.
+pub data Removal { dish: Mention, date: Date }
+
+pub fn Removal.dish_names(self) -> List<Text> { [@dish.name] }
+
 // The labels that could be read, in the order of the file, and a problem for each other one.
 pub data Labels {
   transfers: List<Transfer> = [],
   findings: List<Finding> = [],
+  removals: List<Removal> = [],
   problems: List<Problem> = [],
 }
 
@@ -73,6 +79,7 @@ spec fn has_writing(line: [u8]) -> Bool {
 spec fn Labels.accounts_for(self, line: Int) -> Bool {
   (any transfer in @transfers { transfer.made.at.line == line })
     or (any finding in @findings { finding.dish.at.line == line })
+    or (any removal in @removals { removal.dish.at.line == line })
     or any problem in @problems { problem.at.line == line }
 }
 
@@ -104,7 +111,13 @@ fn Labels.add_line(edit self, bytes: [u8], number: Int) {
 
   var line = Line { number, scanner: scan.new(printable_text(bytes, number)) }
   if line.is_finished() { return }
-  if line.eat("!") { @findings.push(line.finding()) } else { @transfers.push(line.transfer()) }
+  if line.eat("!") {
+    @findings.push(line.finding())
+  } else if line.eat("~") {
+    @removals.push(line.removal())
+  } else {
+    @transfers.push(line.transfer())
+  }
 }
 
 // Comments are checked too, because a stray CR in one could hide a label that an editor shows on a
@@ -247,4 +260,11 @@ fn Line.finding(edit self) -> Finding {
   }
 
   Finding { dish, date, note: @scanner.rest.trim_prefix("#").trim() }
+}
+
+fn Line.removal(edit self) -> Removal {
+  dish = @dish()
+  date = @date()
+  if not @is_finished() { fail @word().unexpected("the end of the label") }
+  Removal { dish, date }
 }

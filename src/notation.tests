@@ -94,6 +94,14 @@ test "a line has one finding, with a date" {
   )
 }
 
+test "a label for a gone dish has one dish and a date, and may have a comment" {
+  removals = read("~A.2 2026-01-04 # used for grain\n\t~ B2-5\t2026-01-05#").removals
+  expect removals.map(each => "{each.dish_names().join(" ")}|{each.date}|{each.dish.at.column}")
+    == ["A.2|2026-01-04|2", "B2-5|2026-01-05|4"]
+  expect_malformed("~A", 3, "expected a real date as YYYY-MM-DD")
+  expect_malformed("~A 2026-01-04 x2", 15, "expected the end of the label, but found 'x2'")
+}
+
 test "a line has to be printable text" {
   expect_malformed("# é\rA>B 2026-01-04", 4, "control character U+000D")
   expect_malformed(concat(["A>", [u8(0xff)]]), 3, "this isn't UTF-8 text")
@@ -113,6 +121,8 @@ test "reading goes on after a malformed label" {
 
 fn Mention.token(self) -> Token { Token { text: @name, line: @at.line, column: @at.column } }
 
+fn Token.position(self) -> Position { Position { line: @line, column: @column } }
+
 // Expects the model's labels, field by field, and a problem just where the model finds one.
 fn expect_read_as_model(file: [u8]) {
   labels = read(file)
@@ -131,7 +141,12 @@ fn expect_read_as_model(file: [u8]) {
     note: finding.note,
   })
 
-  expect model.malformed.map(token => Position { line: token.line, column: token.column })
+  expect model.removals.map(removal => (removal.dishes, removal.date))
+    == labels.removals.map(removal => (removal.dish_names(), "{removal.date}"))
+  expect model.removals.map(removal => removal.word.position())
+    == labels.removals.map(removal => removal.dish.at)
+
+  expect model.malformed.map(token => token.position())
     == labels.problems.map(problem => problem.at)
 }
 
@@ -139,6 +154,7 @@ const sample_labels: List<Text> = [
   ">A 2000-02-29 iso",
   "a.2 > B 2026-10-31 x99 iso#",
   "!B.1 2024-02-29 # é",
+  "~ B.1 2024-02-29 #",
 ]
 
 test "a label with any byte changed, added or lost is read or refused as the model says" {
@@ -165,6 +181,7 @@ table Piece       | spelling: Str {
   founder         | "\n>A 2026-01-04"
   transfer        | "\nA.1>b-_9 2026-12-31"
   finding         | "\n!A 2026-01-04"
+  removal         | "\n~A 2026-01-04"
   name            | "A"
   number          | ".2"
   date            | " 2026-01-04"
@@ -173,6 +190,7 @@ table Piece       | spelling: Str {
   digit           | "0"
   arrow           | ">"
   bang            | "!"
+  tilde           | "~"
   hash            | "#"
   space           | " "
   tab             | "\t"

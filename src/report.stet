@@ -66,6 +66,7 @@ fn Report.describe_dish(self, id: DishId) -> Text {
 
   var row = "{dish.name}  {dish.date}"
   if dish.is_isolation { row.add("  clean isolation") }
+  if dish.gone is some(date) { row.add("  gone {date}") }
   if not own.is_empty() { row.add("  CONTAMINATED ({own.join(", ")})") }
   if not others.is_empty() { row.add("  SUSPECT ({others.join(", ")})") }
   row

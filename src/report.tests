@@ -47,3 +47,15 @@ test "a long list of suspects is wrapped" {
 
     """)
 }
+
+test "a row says that a dish is gone after its isolation mark, and before its flags" {
+  expect report_of(">A 2026-01-01 iso\n~A 2026-01-02 # used for grain\n!A 2026-01-03") == """
+    A  2026-01-01  clean isolation  gone 2026-01-02  CONTAMINATED (finding 1)
+
+    Finding 1 (line 3): A was found contaminated on 2026-01-03
+      Reaches back to: A itself, a clean isolation
+
+    1 dish: 1 contaminated, 0 suspect, 0 not flagged
+
+    """
+}

@@ -53,6 +53,11 @@ test "a dish keeps every finding that reaches it" {
   expect flagged(">A iso, A>B, B>C, A>D, !C, !A, !C") == "A:A B:C+A+C C:C+A+C D:A"
 }
 
+test "suspicion passes through a gone dish both ways, and its findings still count" {
+  expect flagged(">A, A>B, B>C, A>D, D>E, ~B, ~C, ~D, !C") == "A:C B:C C:C D:C E:C"
+  expect flagged(">A, A>B iso, B>C, ~B, !A") == "A:A"
+}
+
 test "dates don't change what a finding reaches" {
   file = """
     >A 0001-01-01

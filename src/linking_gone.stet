@@ -1,0 +1,43 @@
+// Works out which dishes are gone, and finds the mistakes in the labels that say so.
+part of linking
+
+// For each dish's name, the first label that says that it's gone.
+type Gone = Map<Text, Removal>
+
+fn Linker.record_removals(self, removals: [Removal]) -> (Gone, List<Problem>) {
+  var gone: Gone = Map(), problems = List<Problem>()
+  for removal in removals {
+    names = removal.dish_names()
+    problems += @check_removal(removal, names, gone)
+    for name in names {
+      if not gone.has(name) { gone[name] = removal }
+    }
+  }
+
+  (gone, problems)
+}
+
+// Reports each kind of mistake once, for the first of the dishes that has it.
+fn Linker.check_removal(self, removal: Removal, names: [Text], gone: Gone) -> List<Problem> {
+  var problems = List<Problem>()
+  if names.first_where(name => not @ids.has(name)) is some(missing) {
+    problems.push(problem_at(removal.dish, "missing dish: {@why_missing(missing)}"))
+  }
+
+  made = names.filter(name => @ids.has(name))
+  if made.first_where(name => removal.date < @draft(name).transfer.date) is some(later) {
+    problems.push(problem_at(removal.dish, @draft(later).why_too_early(removal.date)))
+  }
+
+  if made.first_where(name => gone.has(name)) is some(again) {
+    problems.push(problem_at(removal.dish, "already gone: {describe_gone(again, gone[again])}"))
+  }
+
+  problems
+}
+
+fn Linker.draft(self, name: Str) -> read Draft { @drafts[@ids[name]] }
+
+fn describe_gone(name: Str, removal: Removal) -> Text {
+  "{name} is gone on {removal.date} (line {removal.dish.at.line})"
+}

@@ -80,10 +80,16 @@ where the spec could be read another way.
 
 ## Mistakes
 
-A malformed label, a missing parent, a finding in a missing dish, circular ancestry, a duplicate
-name, and a transfer or a finding that's dated before the dish that it names, are each reported with
-a line and a column. Nothing is guessed, and no tree is printed, since part of a tree could make a
-suspect dish look safe.
+Each of these is reported with a line and a column:
+
+- A `malformed label`, a `missing parent`, `circular ancestry` or a `duplicate name`.
+- `missing dish`: a finding or a `~` label names a dish that isn't made.
+- `impossible date`: a label is dated before the dish that it names was made, or a transfer is dated
+  after its parent was gone. The same day is fine. A finding may be dated after its dish was gone,
+  since results can come late.
+- `already gone`: an earlier line says that the dish is gone. Only the first such line counts.
+
+Nothing is guessed, and no tree is printed, since part of a tree could make a suspect dish look safe.
 
     $ printf '>A 2026-01-04 x3\nA>B 2026-01-20\n' | tmp/main
     <stdin>:2:1: missing parent: no dish is named A, and line 1 makes A.1 to A.3

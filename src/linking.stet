@@ -24,7 +24,7 @@ pub fn link(labels: Labels) -> Lineage {
   (linker, duplicates) = declare_all(labels.transfers)
   (gone, bad_removals) = linker.record_removals(labels.removals)
   var problems = labels.problems + duplicates + bad_removals
-  problems += linker.check_parents(labels.transfers)
+  problems += linker.check_parents(labels.transfers, gone)
   problems += linker.check_findings(labels.findings)
   prove problems.is_empty() == not has_bad_label(labels)
   prove reports_each_bad_label(problems, labels)
@@ -189,7 +189,7 @@ fn Linker.why_missing(self, name: Str) -> Text {
   "no dish is named {name}, and line {transfer.made.at.line} makes {made}"
 }
 
-fn Linker.check_parents(self, transfers: [Transfer]) -> List<Problem> {
+fn Linker.check_parents(self, transfers: [Transfer], gone: Gone) -> List<Problem> {
   claim result.is_empty() == every transfer in transfers {
     if transfer.parent is some(parent) { @has_made(parent, transfer.date) }
   }
@@ -200,7 +200,10 @@ fn Linker.check_parents(self, transfers: [Transfer]) -> List<Problem> {
     }
   }
 
-  transfers.filter_map(transfer => @check_mention(try transfer.parent, transfer.date, "parent"))
+  transfers.filter_map(transfer => {
+    parent = try transfer.parent
+    @check_mention(parent, transfer.date, "parent") else check_not_gone(parent, transfer.date, gone)
+  })
 }
 
 fn Linker.check_findings(self, findings: [notation.Finding]) -> List<Problem> {

@@ -131,3 +131,25 @@ test "a dish that isn't made is missing each time, and never already gone" {
 test "a dish can be gone on the day that it's made, and be found contaminated later" {
   expect problems_in(">A 2026-01-04\n~A 2026-01-04\n!A 2026-02-01").is_empty()
 }
+
+test "a dish can be transferred from until the day that it's gone, and no later" {
+  expect problems_in(">A 2026-01-04\nA>B 2026-01-20\n~A 2026-01-20").is_empty()
+  expect problems_in(">A 2026-01-04\nA>B 2026-01-21 x3\n~A 2026-01-20")
+    == ["2:1: impossible date: A is gone on 2026-01-20 (line 3), which is before 2026-01-21"]
+}
+
+test "a transfer is checked against the first line that says that its parent is gone" {
+  expect problems_in(">A 2026-01-04\nA>B 2026-01-10\n~A 2026-01-20\n~A 2026-01-05")
+    == ["4:2: already gone: A is gone on 2026-01-20 (line 3)"]
+  expect problems_in(">A 2026-01-04\nA>B 2026-01-10\n~A 2026-01-05\n~A 2026-01-20") == [
+    "2:1: impossible date: A is gone on 2026-01-05 (line 3), which is before 2026-01-10",
+    "4:2: already gone: A is gone on 2026-01-05 (line 3)",
+  ]
+}
+
+test "a transfer that's both too early and too late has one impossible date" {
+  expect problems_in(">A 2026-01-09\nA>B 2026-01-05\n~A 2026-01-01") == [
+    "2:1: impossible date: A is made on 2026-01-09 (line 1), which is after 2026-01-05",
+    "3:2: impossible date: A is made on 2026-01-09 (line 1), which is after 2026-01-01",
+  ]
+}

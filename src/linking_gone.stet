@@ -38,6 +38,14 @@ fn Linker.check_removal(self, removal: Removal, names: [Text], gone: Gone) -> Li
 
 fn Linker.draft(self, name: Str) -> read Draft { @drafts[@ids[name]] }
 
+// A dish can still be transferred from on the day that it's gone.
+fn check_not_gone(parent: Mention, date: Date, gone: Gone) -> Problem? {
+  removal = try gone.get(parent.name)
+  if date <= removal.date { return none }
+  reason = "{describe_gone(parent.name, removal)}, which is before {date}"
+  problem_at(parent, "impossible date: {reason}")
+}
+
 fn describe_gone(name: Str, removal: Removal) -> Text {
   "{name} is gone on {removal.date} (line {removal.dish.at.line})"
 }

@@ -24,7 +24,10 @@ pub fn find(labels: Labels) -> List<Mistake> {
 
   plates = plates_of(originals)
   mistakes += labels.transfers.filter_map(label => {
-    in_mention(plates, try label.parent, label.date, "missing parent")
+    parent = try label.parent
+    is_too_late = gone_on(labels.removals, parent.text) is some(day) and label.date > day
+    in_mention(plates, parent, label.date, "missing parent")
+      else if is_too_late { mistake(parent, "impossible date") } else { none }
   })
 
   mistakes += labels.findings.filter_map(label => {

@@ -57,8 +57,11 @@ Write one label on each line, in any order.
 | `B.2>C 2026-02-14 iso` | C is a clean isolation. With a batch size too, each of the dishes is one. |
 | `!B.1 2026-02-20 # green mold` | B.1 was found contaminated on that day. |
 | `~B.1 2026-03-01` | B.1 is gone: it was thrown out or used up that day. |
+| `~B.2-5 2026-03-01` | B.2, B.3, B.4 and B.5 are gone. |
 
 - A name is made of A-Z, a-z, 0-9, `-` and `_`. Case matters, and each name is made only once.
+- Only a `~` label can have a range. Its numbers are 1 to 999, without leading zeros, and the first
+  is no greater than the second. `~B2-5` has no dot, so it names one dish.
 - `#` begins a comment. A finding's comment is printed as its note, and no other is printed.
 - The file is UTF-8 text, with no control characters other than tabs and line endings. Nor can it
   have Unicode's line and paragraph separators, its marks of text direction (such as U+200F), or the
@@ -80,7 +83,7 @@ where the spec could be read another way.
 
 ## Mistakes
 
-Each of these is reported with a line and a column:
+Each of these is reported with a line and a column, and once for a label, even if it has a range:
 
 - A `malformed label`, a `missing parent`, `circular ancestry` or a `duplicate name`.
 - `missing dish`: a finding or a `~` label names a dish that isn't made.

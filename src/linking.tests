@@ -153,3 +153,21 @@ test "a transfer that's both too early and too late has one impossible date" {
     "3:2: impossible date: A is made on 2026-01-09 (line 1), which is after 2026-01-01",
   ]
 }
+
+test "a range has each kind of mistake once, and names the first dish that has it" {
+  expect problems_in(">A 2026-01-04 x4\n~A.4 2026-01-06\n~A.3 2026-01-05\n~A.2-7 2026-01-03") == [
+    "4:2: missing dish: no dish is named A.5, and line 1 makes A.1 to A.4",
+    "4:2: impossible date: A.2 is made on 2026-01-04 (line 1), which is after 2026-01-03",
+    "4:2: already gone: A.3 is gone on 2026-01-05 (line 3)",
+  ]
+}
+
+test "a range that has a mistake still counts for each dish that it's the first to name" {
+  file = ">A 2026-01-04 x3\n~A.1 2026-01-05\n~A.1-4 2026-01-06\n~A.2 2026-01-09\nA.3>B 2026-01-07"
+  expect problems_in(file) == [
+    "3:2: missing dish: no dish is named A.4, and line 1 makes A.1 to A.3",
+    "3:2: already gone: A.1 is gone on 2026-01-05 (line 2)",
+    "4:2: already gone: A.2 is gone on 2026-01-06 (line 3)",
+    "5:1: impossible date: A.3 is gone on 2026-01-06 (line 3), which is before 2026-01-07",
+  ]
+}

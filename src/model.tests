@@ -144,7 +144,12 @@ fn expect_same_as_model(file: [u8]) {
 data Scribble { indent: Few, name: Letter, day: Few, action: Action }
 data DishName { letter: Letter, number: Few? }
 
-type Action = found(Few?) | gone(Few?) | made(parent: DishName?, batch_size: Few?)
+type Action =
+  | found(Few?)
+  | gone(Few?)
+  | all_gone(Few, Few)
+  | made(parent: DishName?, batch_size: Few?)
+
 type Letter = a | b | c | d
 type Few = Int where 0 <= it <= 3  // No day, batch size or dish's number can be 0.
 
@@ -155,6 +160,7 @@ fn Scribble.text(self) -> Text {
   match @action {
     :found(number) => "!{gap}{DishName { letter: @name, number }.text()} {day}"
     :gone(number) => "~{gap}{DishName { letter: @name, number }.text()} {day}"
+    :all_gone(first, last) => "~{gap}{@name.name}.{first}-{last} {day}"
     :made(parent, size) => {
       "{gap}{parent?.text() else ""}>{@name.name} {day}{size.map(count => " x{count}") else ""}"
     }
@@ -176,6 +182,19 @@ test "so has every way to join three labels, on two days" {
       for third in ["{dish}>A", "{dish}>B", "{dish}>C", "!{dish}", "~{dish}"] {
         expect_same_as_model("{first}\n{second}\n{third} 2026-01-0{day}")
         expect_same_as_model("{third} 2026-01-0{day}\n{second}\n{first}")
+      }
+    }
+  }
+}
+
+test "so has every way to say twice that some of a batch is gone, on three days" {
+  words = ["A", "A.1", "A.2", "A.3", "A.1-1", "A.1-2", "A.2-3", "A.3-4"]
+  first = "~{each(words)} 2026-01-0{each(1..=3)}"
+  for word in words {
+    for day in 1..=3 {
+      others = ">A 2026-01-02 x2\nA.2>B 2026-01-0{day}"
+      for gone_day in 1..=3 {
+        expect_same_as_model("{first}\n{others}\n~{word} 2026-01-0{gone_day}")
       }
     }
   }

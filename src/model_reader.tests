@@ -94,10 +94,22 @@ fn finding(tokens: [Token], note: Str) -> Finding {
 }
 
 fn removal(tokens: [Token]) -> Removal {
-  word = tokens[0].checked(is_dish)
+  word = tokens[0].checked(text => not dishes_in(text).is_empty())
   date = tokens[1].checked(is_date).text
   _ = tokens[2].checked(text => text.is_empty())
-  Removal { word, dishes: [word.text], date }
+  Removal { word, dishes: dishes_in(word.text), date }
+}
+
+// Every way to write an end of a range, in order.
+const range_ends: List<Text> = List.filled_by(999, index => "{index + 1}")
+
+// This is empty if the word is neither a dish nor a range.
+fn dishes_in(word: Str) -> List<Text> {
+  if is_dish(word) { return [word] }
+  [name, numbers] = word.split('.').list() else return []
+  [some(first), some(last)] = numbers.split('-').map(end => range_ends.find(end)) else return []
+  if not is_name(name) or first > last { return [] }
+  range_ends[first..last + 1].map(end => "{name}.{end}")
 }
 
 fn transfer(parent: Token?, tokens: [Token]) -> Transfer {

@@ -51,10 +51,15 @@ pub fn Transfer.dish_names(self) -> List<Text> {
 // `!DISH DATE`. The note is the line's comment, and may be empty.
 pub data Finding { dish: Mention, date: Date, note: Text }
 
-// `~DISH DATE`: the dish was thrown out or used up that day.
-pub data Removal { dish: Mention, date: Date }
+// `~DISH DATE`: the dish was thrown out or used up that day. `~B.2-5 DATE` says so of a range of a
+// batch's dishes, and then the name that's mentioned is the batch's.
+pub data Removal { dish: Mention, range: Range?, date: Date }
+pub data Range { first: BatchSize, last: BatchSize } where first <= last
 
-pub fn Removal.dish_names(self) -> List<Text> { [@dish.name] }
+pub fn Removal.dish_names(self) -> List<Text> {
+  Range { first, last } = @range else return [@dish.name]
+  List.filled_by(last - first + 1, index => "{@dish.name}.{first + index}")
+}
 
 // The labels that could be read, in the order of the file, and a problem for each other one.
 pub data Labels {
@@ -200,15 +205,39 @@ fn Line.name(edit self) -> Mention {
   Mention { name: word.text, at: word.at }
 }
 
-// Reads the name of one dish, which is NAME.NUMBER if it's from a batch.
+// The name of one dish is NAME.NUMBER if it's from a batch.
+fn is_dish(text: Str) -> Bool {
+  (name, some(digits)) = text.cut('.') else return is_name(text)
+  is_name(name) and digits.parse_digits(10) is not none
+}
+
 fn Line.dish(edit self) -> Mention {
   word = @word()
-  (name, number) = word.text.cut('.')
-  if not is_name(name) or (number is some(digits) and digits.parse_digits(10) is none) {
-    fail word.unexpected("a dish such as A or A.2")
+  if not is_dish(word.text) { fail word.unexpected("a dish such as A or A.2") }
+  Mention { name: word.text, at: word.at }
+}
+
+// Reads one dish, or a batch's name and a range of its dishes.
+fn Line.dishes(edit self) -> (Mention, Range?) {
+  word = @word()
+  if is_dish(word.text) { return (Mention { name: word.text, at: word.at }, none) }
+  (name, numbers) = word.text.cut('.')
+  if is_name(name) and numbers is some(text) and parse_range(text) is some(range) {
+    return (Mention { name, at: word.at }, range)
   }
 
-  Mention { name: word.text, at: word.at }
+  fail word.unexpected("a dish such as A or A.2, or a range such as A.2-5, from 1 up to 999")
+}
+
+fn parse_range(text: Str) -> Range? {
+  (left, right) = text.cut('-')
+  (first, last) = (try parse_range_end(left), try parse_range_end(try right))
+  if first <= last { Range { first, last } } else { none }
+}
+
+fn parse_range_end(digits: Str) -> BatchSize? {
+  if digits.starts_with("0") { return none }
+  BatchSize.of(try digits.parse_digits(10))
 }
 
 fn Word.batch_size(self) -> BatchSize? {
@@ -263,8 +292,8 @@ fn Line.finding(edit self) -> Finding {
 }
 
 fn Line.removal(edit self) -> Removal {
-  dish = @dish()
+  (dish, range) = @dishes()
   date = @date()
   if not @is_finished() { fail @word().unexpected("the end of the label") }
-  Removal { dish, date }
+  Removal { dish, range, date }
 }

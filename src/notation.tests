@@ -102,6 +102,47 @@ test "a label for a gone dish has one dish and a date, and may have a comment" {
   expect_malformed("~A 2026-01-04 x2", 15, "expected the end of the label, but found 'x2'")
 }
 
+test "a range names each dish from its first number to its last" {
+  expect read("~B-1.9-11 2026-01-04").removals[0].dish_names() == ["B-1.9", "B-1.10", "B-1.11"]
+  expect read("~B.2-2 2026-01-04").removals[0].dish_names() == ["B.2"]
+  expect read("~B.1-999 2026-01-04").removals[0].dish_names()
+    == read(">B 2026-01-04 x999").transfers[0].dish_names()
+}
+
+test "any other range is malformed" {
+  word = each(
+    "B.0-5",
+    "B.02-5",
+    "B.2-05",
+    "B.5-2",
+    "B.10-9",
+    "B.2-1000",
+    "B.2-99999999999999999999",
+    "B.2-",
+    "B.-5",
+    "B.2--5",
+    "B.2-+5",
+    "B.2-3-5",
+    "B.2-B.5",
+    ".2-5",
+    "B.1.2-5",
+  )
+
+  expected = "expected a dish such as A or A.2, or a range such as A.2-5, from 1 up to 999"
+  expect_malformed("~{word} 2026-01-04", 2, "{expected}, but found '{word}'")
+}
+
+test "so is a range in another kind of label" {
+  reason = "expected a dish such as A or A.2, but found 'B.2-5'"
+  expect_malformed("!B.2-5 2026-01-04", 2, reason)
+  expect_malformed("B.2-5>C 2026-01-04", 1, reason)
+  expect_malformed(
+    "A>B.2-5 2026-01-04",
+    3,
+    "expected a name made of A-Z, a-z, 0-9, - and _, but found 'B.2-5'",
+  )
+}
+
 test "a line has to be printable text" {
   expect_malformed("# é\rA>B 2026-01-04", 4, "control character U+000D")
   expect_malformed(concat(["A>", [u8(0xff)]]), 3, "this isn't UTF-8 text")
@@ -155,6 +196,7 @@ const sample_labels: List<Text> = [
   "a.2 > B 2026-10-31 x99 iso#",
   "!B.1 2024-02-29 # é",
   "~ B.1 2024-02-29 #",
+  "~B.12-105 2026-03-01",
 ]
 
 test "a label with any byte changed, added or lost is read or refused as the model says" {
@@ -184,6 +226,8 @@ table Piece       | spelling: Str {
   removal         | "\n~A 2026-01-04"
   name            | "A"
   number          | ".2"
+  range           | "\n~A.2-3"
+  range_end       | "-3"
   date            | " 2026-01-04"
   isolation       | " iso"
   batch           | " x2"

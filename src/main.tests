@@ -65,3 +65,69 @@ test "a file that can't be read, or a wrong option, exits with 2" with scenarios
     expect run_command("--repair").exit_code == 2
   })
 }
+
+const with_gone_dishes = """
+  >OY 2026-01-04
+  OY>A 2026-01-20 x2
+  A.2>B 2026-02-01 iso
+  B>C 2026-02-14 x2
+  C.1>D 2026-03-01 x2
+  D.2>E 2026-03-12 iso
+  D.2>F 2026-03-12
+  !D.1 2026-03-09  # green mold at the rim
+  ~OY 2026-01-20
+  ~A.2 2026-02-10  # used for grain
+  ~C.1 2026-03-01
+  ~D.1-2 2026-03-12
+  ~B 2026-03-20
+
+  """
+
+test "the tree says which dishes are gone" with scenarios {
+  stdout = """
+    OY  2026-01-04  gone 2026-01-20
+    ├─ A.1  2026-01-20
+    └─ A.2  2026-01-20  gone 2026-02-10
+       └─ B  2026-02-01  clean isolation  gone 2026-03-20
+          ├─ C.1  2026-02-14  gone 2026-03-01  SUSPECT (finding 1 in D.1)
+          │  ├─ D.1  2026-03-01  gone 2026-03-12  CONTAMINATED (finding 1)
+          │  └─ D.2  2026-03-01  gone 2026-03-12  SUSPECT (finding 1 in D.1)
+          │     ├─ E  2026-03-12  clean isolation
+          │     └─ F  2026-03-12  SUSPECT (finding 1 in D.1)
+          └─ C.2  2026-02-14
+
+    Finding 1 (line 8): D.1 was found contaminated on 2026-03-09
+      Note: green mold at the rim
+      Reaches back to: C.1, made from the clean isolation B
+      Suspect: C.1, D.2, F
+      Stops at clean isolations: E
+
+    10 dishes: 1 contaminated, 3 suspect, 6 not flagged
+
+    """
+  with_labels("", () => {
+    expect run_command("", input: with_gone_dishes) == CommandResult { stdout }
+  })
+}
+
+test "a mistake about a gone dish is reported like any other" with scenarios {
+  (labels, problem) = each(
+    (
+      ">A 2026-01-04\nA>B 2026-01-21\n~A 2026-01-20\n",
+      "2:1: impossible date: A is gone on 2026-01-20 (line 3), which is before 2026-01-21",
+    ),
+    (
+      ">A 2026-01-04 x5\n~A.3 2026-01-10\n~A.1-5 2026-01-20\n",
+      "3:2: already gone: A.3 is gone on 2026-01-10 (line 2)",
+    ),
+    (
+      ">A 2026-01-04 x3\n~A.2-5 2026-01-20\n",
+      "2:2: missing dish: no dish is named A.4, and line 1 makes A.1 to A.3",
+    ),
+  )
+
+  stderr = "<stdin>:{problem}\nlineage: 1 problem, so no tree was printed\n"
+  with_labels("", () => {
+    expect run_command("", input: labels) == CommandResult { exit_code: 1, stderr }
+  })
+}

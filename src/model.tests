@@ -27,7 +27,7 @@ const dates: List<Text> = [
 
 fn date(day: Int) -> Str { dates[min(day, dates.size - 1)] }
 
-data Plate { name: Text, day: Int }
+data Plate { name: Text, day: Int, parent: Text? }
 data Lab { plates: List<Plate> = [], labels: List<Text> = [] }
 
 fn Lab.add(edit self, step: Step) {
@@ -43,11 +43,12 @@ fn Lab.add(edit self, step: Step) {
   day = (parent?.day else 0) + step.wait
   var label = "{parent?.name else ""}>{name} {date(day)}"
   if step.kind is :isolation | :isolated_founder { label.add(" iso") }
+  plate = Plate { name, day, parent: parent?.name }
   if step.batch_size is some(size) {
     label.add(" x{size}")
-    for number in 1..=size { @plates.push(Plate { name: "{name}.{number}", day }) }
+    for number in 1..=size { @plates.push(Plate { ..plate, name: "{name}.{number}" }) }
   } else {
-    @plates.push(Plate { name, day })
+    @plates.push(plate)
   }
 
   @labels.push(label)
@@ -66,6 +67,38 @@ fn lab_of(steps: [Step], seed: u64) -> Lab {
 
 fn Lab.file(self) -> Text { @labels.join("\n") }
 
+// Says that about half of the dishes are gone, some by ranges, on or after the day of their last
+// use.
+fn Lab.removals(self, seed: u64) -> List<Text> {
+  var rng = random.new(seed), labels = List<Text>()
+  for batch in @plates.chunks_by(plate => plate.name.cut('.').0) {
+    var first = 0
+    while first < batch.size {
+      end = first + 1 + rng.below(batch.size - first)
+      day = date(@last_use(batch[first..end]) + rng.below(2))
+      range = if end - first > 1 { "-{end}" } else { "" }
+      if rng.below(2) == 0 {
+        labels.push("~{batch[first].name}{range} {day} # thrown out")
+      }
+
+      first = end
+    }
+  }
+
+  labels
+}
+
+fn Lab.last_use(self, plates: [Plate]) -> Int {
+  children = @plates.filter(child => plates.any(plate => plate.name == child.parent))
+  children.map(child => child.day).max() else plates[0].day
+}
+
+fn Lab.file_with_removals(self, seed: u64) -> Text {
+  var labels = @labels + @removals(seed), shuffler = random.new(seed)
+  shuffler.shuffle(edit labels)
+  labels.join("\n")
+}
+
 fn printed(file: [u8]) -> Text { report.write(linking.link(notation.read(file))) }
 
 fn expect_same_report(file: [u8]) {
@@ -76,7 +109,9 @@ test "the tree, the findings and the totals are the model's, in any order of lab
   steps: List<Step>,
   seed: u64,
 ) {
-  expect_same_report(lab_of(steps, seed).file())
+  lab = lab_of(steps, seed)
+  expect_same_report(lab.file())
+  expect_same_report(lab.file_with_removals(seed))
 }
 
 // Generated lists are too short, and have too many findings, to make families like these. Each
@@ -94,7 +129,9 @@ fn large_family(seed: u64, breadth: Int) -> List<Step> {
 
 test "so are those of deep or broad families with few findings" {
   seed = u64(each(0..30))
-  expect_same_report(lab_of(large_family(seed, each(4, 100)), seed).file())
+  lab = lab_of(large_family(seed, each(4, 100)), seed)
+  expect_same_report(lab.file())
+  expect_same_report(lab.file_with_removals(seed))
 }
 
 test "so are those of the largest batch, whose tenth dish comes after its ninth" {
@@ -120,6 +157,22 @@ fn expect_same_flags_on_one_day(steps: [Step], seed: u64) {
 test "dates never change a flag" (steps: List<Step>, seed: u64) {
   expect_same_flags_on_one_day(steps, seed)
   expect_same_flags_on_one_day(large_family(seed, 4), seed)
+}
+
+fn without_gone_dates(text: Str) -> Text {
+  pieces = text.split_text("  gone ").list()
+  pieces[0] + pieces[1..].map(piece => piece["YYYY-MM-DD".size..]).join("")
+}
+
+// Nor does this. The new labels go last, so that the findings keep their lines.
+test "labels for gone dishes add their dates to the report, and change nothing else in it" (
+  steps: List<Step>,
+  seed: u64,
+) {
+  for lab in [lab_of(steps, seed), lab_of(large_family(seed, 4), seed)] {
+    labels = lab.labels + lab.removals(seed)
+    expect without_gone_dates(printed(labels.join("\n"))) == printed(lab.file())
+  }
 }
 
 // This is empty only if the file is accepted.
@@ -215,7 +268,7 @@ test "one mistake anywhere in a good file is refused, at its own line and column
 ) {
   lab = lab_of([first] + steps, seed)
   var rng = random.new(seed)
-  Plate { name, day } = lab.plates[rng.below(lab.plates.size)]
+  Plate { name, day, .. } = lab.plates[rng.below(lab.plates.size)]
   (index, today, too_early) = (rng.below(lab.labels.size + 1), date(day), day_before(date(day)))
   ring_size = 1 + rng.below(6)
   ring = List.filled_by(ring_size, at => "R{(at + 1) % ring_size}>R{at} {today}").join("\n")

@@ -1,16 +1,24 @@
-// lineage [FILE]
+// lineage [--shelf] [FILE]
 //
 // This is the only module that reads or prints anything.
 import cli
 import io
+import ./lineage { Lineage }
 import ./linking
 import ./notation { Problem }
 import ./report
 
 // Prints the family tree of a file of culture labels, or of standard input if no file is named.
-data Options { file: cli.File? }
+data Options {
+  file: cli.File?,
+  shelf: Bool,  // list the dishes that aren't gone, by their flags, instead of the tree
+}
 
 Options is cli.Cli { file as "FILE" }
+
+fn Options.write_report(self, lineage: Lineage) -> Text {
+  if @shelf { report.write_shelf(lineage) } else { report.write(lineage) }
+}
 
 fn describe_problem(source: Str, problem: Problem) -> Text {
   "{source}:{problem.at.line}:{problem.at.column}: {problem.message}"
@@ -32,10 +40,18 @@ fn main() -> u8 {
   // Every mistake that's found is passed on to the grower.
   claim after linking.link failed refused { report_problems(problems: refused.problems) called }
 
-  // Success means that the report on all of the input was printed, and nothing else.
-  claim every io.Reader.read_all returned input {
-    if result == 0 {
-      io.printed() == report.write(linking.link(notation.read(input)))
+  // Success means that the chosen report on all of the input was printed, and nothing else.
+  claim before io.Reader.read_all { cli.read<Options> returned _ }
+  claim every cli.read<Options> returned chosen {
+    every io.Reader.read_all returned input {
+      if result == 0 {
+        io.printed()
+          == if chosen.shelf {
+            report.write_shelf(linking.link(notation.read(input)))
+          } else {
+            report.write(linking.link(notation.read(input)))
+          }
+      }
     }
   }
 
@@ -62,7 +78,7 @@ fn main() -> u8 {
     return report_problems(source, refused.problems)
   }
 
-  io.with_stdout(add => add(report.write(lineage))) catch e {
+  io.with_stdout(add => add(options.write_report(lineage))) catch e {
     return io.report(3, "lineage: the output is incomplete: {e}")
   }
 

@@ -102,10 +102,12 @@ fn Lab.file_with_removals(self, seed: u64) -> Text {
 fn printed(file: [u8]) -> Text { report.write(linking.link(notation.read(file))) }
 
 fn expect_same_report(file: [u8]) {
-  expect printed(file) == model_report.write(model_reader.read(file))
+  (lineage, labels) = (linking.link(notation.read(file)), model_reader.read(file))
+  expect report.write(lineage) == model_report.write(labels)
+  expect report.write_shelf(lineage) == model_report.write_shelf(labels)
 }
 
-test "the tree, the findings and the totals are the model's, in any order of labels" (
+test "the tree, the shelf, the findings and the totals are the model's, in any order of labels" (
   steps: List<Step>,
   seed: u64,
 ) {

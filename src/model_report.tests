@@ -27,14 +27,47 @@ pub fn gone_on(removals: [Removal], name: Str) -> Text? {
   removals.first_where(label => label.dishes.has(name))?.date
 }
 
-pub fn write(labels: Labels) -> Text {
+fn lab_of(labels: Labels) -> Lab {
   var lab = Lab { plates: plates_of(labels.transfers), removals: labels.removals }
   lab.traces = labels.findings.map(finding => lab.follow(finding))
+  lab
+}
+
+pub fn write(labels: Labels) -> Text {
+  lab = lab_of(labels)
   var text = ""
   for founder in lab.children(none) { text.add(lab.family(founder)) }
   for index, followed in lab.traces { text.add(lab.explanation(index + 1, followed)) }
-  text + lab.totals()
+  text + lab.totals(lab.plates, "")
 }
+
+// The headings and the findings are chosen by what the rows say.
+pub fn write_shelf(labels: Labels) -> Text {
+  lab = lab_of(labels)
+  plates = lab.descendants(none).filter(plate => gone_on(lab.removals, plate.name) is none)
+  rows = plates.map(plate => "  {lab.row(plate)}\n")
+  var text = "", left = copy rows
+  for (heading, mark) in headings {
+    fitting = left.filter(row => row.contains(mark))
+    left.retain(row => not row.contains(mark))
+    if not fitting.is_empty() { text.add("{heading}\n{fitting.join("")}\n") }
+  }
+
+  for index, finding in labels.findings {
+    title = "finding {index + 1}"
+    if rows.any(row => [" in ", ",", ")"].any(next => row.contains("{title}{next}"))) {
+      text.add("{opening(index + 1, finding)}\n")
+    }
+  }
+
+  text + lab.totals(plates, " on the shelf")
+}
+
+const headings: List<(Text, Text)> = [
+  ("Contaminated", "CONTAMINATED ("),
+  ("Suspect", "SUSPECT ("),
+  ("Not flagged", ""),
+]
 
 type Lab { plates: List<Plate>, removals: List<Removal>, traces: List<Trace> = [] }
 type Trace { finding: Finding, oldest: Plate, reached: Set<Text> }
@@ -126,12 +159,18 @@ fn Lab.branches(self, parent: Plate, indent: Str, generations: Int) -> Text {
   text
 }
 
-fn Lab.explanation(self, number: Int, followed: Trace) -> Text {
-  Trace { finding, oldest, reached } = followed
+fn opening(number: Int, finding: Finding) -> Text {
   found = finding.dish
   var text = "Finding {number} (line {found.line}): "
   text.add("{found.text} was found contaminated on {finding.date}\n")
   if finding.note != "" { text.add("  Note: {finding.note}\n") }
+  text
+}
+
+fn Lab.explanation(self, number: Int, followed: Trace) -> Text {
+  Trace { finding, oldest, reached } = followed
+  found = finding.dish
+  var text = opening(number, finding)
   text.add("  Reaches back to: {oldest.name}")
   text.add(match oldest.parent_name() {
     _ if oldest.label.is_isolation => " itself, a clean isolation\n"
@@ -162,9 +201,9 @@ fn listed(heading: Str, plates: [Plate]) -> Text {
   "{text}{row}\n"
 }
 
-fn Lab.totals(self) -> Text {
+fn Lab.totals(self, plates: [Plate], place: Str) -> Text {
   var contaminated = 0, suspect = 0, others = 0
-  for plate in @plates {
+  for plate in plates {
     if @traces.any(followed => followed.finding.dish.text == plate.name) {
       contaminated += 1
     } else if @traces.any(followed => followed.reached.has(plate.name)) {
@@ -175,5 +214,6 @@ fn Lab.totals(self) -> Text {
   }
 
   flagged = "{contaminated.with_commas()} contaminated, {suspect.with_commas()} suspect"
-  "{@plates.size.with_noun("dish", "dishes")}: {flagged}, {others.with_commas()} not flagged\n"
+  count = plates.size.with_noun("dish", "dishes")
+  "{count}{place}: {flagged}, {others.with_commas()} not flagged\n"
 }

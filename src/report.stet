@@ -1,4 +1,6 @@
 // Words what the command prints for a file that has no mistakes.
+part report_shelf
+
 import unicode/wrapping
 import ./lineage { DishId, FindingId, Lineage }
 import ./suspicion { Suspicion }
@@ -14,7 +16,7 @@ pub fn write(lineage: Lineage) -> Text {
     text.add(report.describe_finding(finding, suspects, stops[finding]))
   }
 
-  text.add(report.describe_totals())
+  text.add("{count_dishes(lineage.dishes.size)}: {report.totals().describe()}\n")
   text
 }
 
@@ -130,11 +132,16 @@ fn add_to_lists(edit lists: List<List<DishId>>, findings: [FindingId], added: Di
   for next in findings { lists[next].push(added) }
 }
 
-fn Report.describe_finding(self, id: FindingId, suspects: [DishId], stops: [DishId]) -> Text {
+fn Report.introduce_finding(self, id: FindingId) -> Text {
   finding = @lineage.findings[id]
   found = "{@name(finding.dish)} was found contaminated on {finding.date}"
   var text = "Finding {id + 1} (line {finding.line}): {found}\n"
   if not finding.note.is_empty() { text.add("  Note: {finding.note}\n") }
+  text
+}
+
+fn Report.describe_finding(self, id: FindingId, suspects: [DishId], stops: [DishId]) -> Text {
+  var text = @introduce_finding(id)
   text.add("  Reaches back to: {@describe_origin(@suspicion.origins[id])}\n")
   text.add(@list_names("Suspect", suspects))
   text.add(@list_names("Stops at clean isolations", stops))
@@ -181,12 +188,13 @@ fn Report.totals(self) -> Totals {
   totals
 }
 
-fn Report.describe_totals(self) -> Text {
-  totals = @totals()
+fn count_dishes(count: Int) -> Text { count.with_noun("dish", "dishes") }
+
+fn Totals.describe(self) -> Text {
   counts = [
-    "{totals.contaminated.with_commas()} contaminated",
-    "{totals.suspect.with_commas()} suspect",
-    "{totals.not_flagged.with_commas()} not flagged",
+    "{@contaminated.with_commas()} contaminated",
+    "{@suspect.with_commas()} suspect",
+    "{@not_flagged.with_commas()} not flagged",
   ]
-  "{@lineage.dishes.size.with_noun("dish", "dishes")}: {counts.join(", ")}\n"
+  counts.join(", ")
 }

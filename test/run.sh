@@ -24,8 +24,11 @@ expect_exit 0 "$PROGRAM" labels
 expect_text out 'A  2026-01-04  SUSPECT (finding 1 in B)'
 expect_exit 0 "$PROGRAM" < labels
 expect_text out '└─ B  2026-01-05  CONTAMINATED (finding 1)'
+expect_exit 0 "$PROGRAM" --shelf labels
+expect_text out '2 dishes on the shelf: 1 contaminated, 1 suspect, 0 not flagged'
 
 if [ -w /dev/full ]; then
+  expect_exit 3 sh -c '"$PROGRAM" --shelf labels > /dev/full'
   expect_exit 3 sh -c '"$PROGRAM" labels > /dev/full'
   expect_text err 'the output is incomplete'
 fi
@@ -39,3 +42,5 @@ expect_text err 'no such file or folder'
 
 expect_exit 0 "$PROGRAM" --help
 expect_text out usage
+expect_text out "--shelf"
+expect_text out "list the dishes that aren't gone"

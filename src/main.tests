@@ -170,6 +170,60 @@ test "the shelf has each dish that isn't gone, under the first heading that fits
     """)
 }
 
+test "a dish is watched if it has a contaminated dish's last isolation" with scenarios {
+  expect_shelf(with_gone_dishes, """
+    Suspect
+      F  2026-03-12  SUSPECT (finding 1 in D.1)
+
+    Not flagged, but watch
+      C.2  2026-02-14  watch (finding 1 in D.1)
+
+    Not flagged
+      A.1  2026-01-20
+      E  2026-03-12  clean isolation
+
+    Finding 1 (line 8): D.1 was found contaminated on 2026-03-09
+      Note: green mold at the rim
+
+    4 dishes on the shelf: 0 contaminated, 1 suspect, 3 not flagged
+
+    """)
+}
+
+test "so is the isolation itself, and only the findings that rows name are printed" with scenarios {
+  labels = """
+    ~B.1-2 2026-01-15
+    >LM 2026-01-01
+    LM>A 2026-01-04 iso
+    A>B 2026-01-10 x4
+    !LM 2026-01-30  # late lab result
+    !B.2 2026-01-15
+    !B.1 2026-01-18  # yeast
+    B.3>C 2026-01-20
+    B.3>D 2026-01-20 iso
+    ~LM 2026-01-04
+
+    """
+  expect_shelf(labels, """
+    Not flagged, but watch
+      A  2026-01-04  clean isolation  watch (finding 2 in B.2, finding 3 in B.1)
+      B.3  2026-01-10  watch (finding 2 in B.2, finding 3 in B.1)
+      C  2026-01-20  watch (finding 2 in B.2, finding 3 in B.1)
+      B.4  2026-01-10  watch (finding 2 in B.2, finding 3 in B.1)
+
+    Not flagged
+      D  2026-01-20  clean isolation
+
+    Finding 2 (line 6): B.2 was found contaminated on 2026-01-15
+
+    Finding 3 (line 7): B.1 was found contaminated on 2026-01-18
+      Note: yeast
+
+    5 dishes on the shelf: 0 contaminated, 0 suspect, 5 not flagged
+
+    """)
+}
+
 test "an empty shelf has only its totals" with scenarios {
   labels = each("", ">A 2026-01-04 x12\n~A.1-12 2026-01-04\n!A.7 2026-01-09\n")
   expect_shelf(labels, "0 dishes on the shelf: 0 contaminated, 0 suspect, 0 not flagged\n")

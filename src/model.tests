@@ -177,6 +177,26 @@ test "labels for gone dishes add their dates to the report, and change nothing e
   }
 }
 
+// The rows that describe a dish, without their branches or what they're watched for.
+fn dish_rows(text: Str) -> List<Text> {
+  rows = text.lines().filter_map(line => {
+    row = "P{try line.cut('P').1}".cut_text("  watch (").0
+    if row.contains("  ") { Text(row) } else { none }
+  })
+
+  rows.sorted()
+}
+
+// This compares the two reports with each other, and not with the model.
+test "the shelf has just the tree's rows that aren't gone" (steps: List<Step>, seed: u64) {
+  for lab in [lab_of(steps, seed), lab_of(large_family(seed, 4), seed)] {
+    lineage = linking.link(notation.read(lab.file_with_removals(seed)))
+    in_tree = dish_rows(report.write(lineage))
+    expect in_tree.size == lab.plates.size
+    expect dish_rows(report.write_shelf(lineage)) == in_tree.filter(row => not row.contains("gone"))
+  }
+}
+
 // This is empty only if the file is accepted.
 fn reported(file: [u8]) -> List<Mistake> {
   _ = printed(file) catch refused {

@@ -45,7 +45,7 @@ pub fn write(labels: Labels) -> Text {
 pub fn write_shelf(labels: Labels) -> Text {
   lab = lab_of(labels)
   plates = lab.descendants(none).filter(plate => gone_on(lab.removals, plate.name) is none)
-  rows = plates.map(plate => "  {lab.row(plate)}\n")
+  rows = plates.map(plate => "  {lab.row(plate)}{lab.watch(plate)}\n")
   var text = "", left = copy rows
   for (heading, mark) in headings {
     fitting = left.filter(row => row.contains(mark))
@@ -66,6 +66,7 @@ pub fn write_shelf(labels: Labels) -> Text {
 const headings: List<(Text, Text)> = [
   ("Contaminated", "CONTAMINATED ("),
   ("Suspect", "SUSPECT ("),
+  ("Not flagged, but watch", "watch ("),
   ("Not flagged", ""),
 ]
 
@@ -128,6 +129,23 @@ fn Lab.row(self, plate: Plate) -> Text {
   if not own.is_empty() { row.add("  CONTAMINATED ({own.join(", ")})") }
   if not others.is_empty() { row.add("  SUSPECT ({others.join(", ")})") }
   row
+}
+
+fn Lab.last_isolation(self, name: Text?) -> Text? {
+  plate = try @named(name)
+  if plate.label.is_isolation { plate.name } else { @last_isolation(plate.parent_name()) }
+}
+
+fn Lab.watch(self, plate: Plate) -> Text {
+  if @traces.any(followed => followed.reached.has(plate.name)) { return "" }
+  isolation = @last_isolation(plate.name) else return ""
+  var causes = List<Text>()
+  for index, followed in @traces {
+    found = followed.finding.dish.text
+    if @last_isolation(found) == isolation { causes.push("finding {index + 1} in {found}") }
+  }
+
+  if causes.is_empty() { "" } else { "  watch ({causes.join(", ")})" }
 }
 
 // The founder's section, and then one for each parent in every tenth generation.

@@ -5,6 +5,7 @@ import unicode/wrapping
 import ./lineage { DishId, FindingId, Lineage }
 import ./suspicion { Suspicion }
 import ./tree
+import ./watch { Watch }
 
 const list_width = 76.0
 
@@ -54,16 +55,15 @@ fn Report.found_in(self, finding: FindingId) -> DishId { @lineage.findings[findi
 
 fn title(finding: FindingId) -> Text { "finding {finding + 1}" }
 
+fn Report.cite(self, finding: FindingId) -> Text {
+  "{title(finding)} in {@name(@found_in(finding))}"
+}
+
 fn Report.describe_dish(self, id: DishId) -> Text {
   dish = @lineage.dishes[id]
   var own = List<Text>(), others = List<Text>()
   for finding in @suspicion.flags[id].sorted() {
-    found = @found_in(finding)
-    if found == id {
-      own.push(title(finding))
-    } else {
-      others.push("{title(finding)} in {@name(found)}")
-    }
+    if @found_in(finding) == id { own.push(title(finding)) } else { others.push(@cite(finding)) }
   }
 
   var row = "{dish.name}  {dish.date}"

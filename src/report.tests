@@ -59,3 +59,40 @@ test "a row says that a dish is gone after its isolation mark, and before its fl
 
     """
 }
+
+fn shelf_of(file: Str) -> Text { write_shelf(linking.link(notation.read(file))) }
+
+test "a flagged dish isn't watched, and nor is another isolation of the same batch" {
+  file = """
+    >A 2026-01-01 x2 iso
+    A.1>B 2026-01-02 x2
+    B.1>C 2026-01-03
+    !C 2026-01-04
+    !B.2 2026-01-04
+    ~A.1 2026-01-05
+    ~B.2 2026-01-05
+    ~C 2026-01-05
+    """
+  expect shelf_of(file) == """
+    Suspect
+      B.1  2026-01-02  SUSPECT (finding 1 in C)
+
+    Not flagged
+      A.2  2026-01-01  clean isolation
+
+    Finding 1 (line 4): C was found contaminated on 2026-01-04
+
+    2 dishes on the shelf: 0 contaminated, 1 suspect, 1 not flagged
+
+    """
+}
+
+test "a finding in a newer isolation doesn't put the older one on watch" {
+  expect shelf_of(">A 2026-01-01 iso\nA>B 2026-01-02 iso\n!B 2026-01-03\n~B 2026-01-03") == """
+    Not flagged
+      A  2026-01-01  clean isolation
+
+    1 dish on the shelf: 0 contaminated, 0 suspect, 1 not flagged
+
+    """
+}

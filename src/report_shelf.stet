@@ -4,11 +4,12 @@ part of report
 table Heading  | title: Str {
   contaminated | "Contaminated"
   suspect      | "Suspect"
+  watched      | "Not flagged, but watch"
   not_flagged  | "Not flagged"
 }
 
 pub fn write_shelf(lineage: Lineage) -> Text {
-  shelf = Shelf { report: Report(lineage) }
+  shelf = Shelf { report: Report(lineage), watch: Watch(lineage) }
   var text = ""
   for heading in Heading.all { text.add(shelf.describe_group(heading)) }
   for finding in shelf.named_findings() { text.add("{shelf.report.introduce_finding(finding)}\n") }
@@ -19,7 +20,12 @@ pub fn write_shelf(lineage: Lineage) -> Text {
   text
 }
 
-type Shelf { report: Report }
+type Shelf { report: Report, watch: Watch }
+
+// The findings that a dish is watched for. A flagged dish isn't watched.
+fn Shelf.watched_for(self, id: DishId) -> [FindingId] {
+  if @report.suspicion.flags[id].is_empty() { @watch.findings_near(id) } else { [] }
+}
 
 fn Shelf.heading_of(self, id: DishId) -> Heading {
   flags = @report.suspicion.flags[id]
@@ -27,6 +33,8 @@ fn Shelf.heading_of(self, id: DishId) -> Heading {
     :contaminated
   } else if not flags.is_empty() {
     :suspect
+  } else if not @watched_for(id).is_empty() {
+    :watched
   } else {
     :not_flagged
   }
@@ -46,7 +54,9 @@ fn Shelf.under(self, heading: Heading) -> List<DishId> {
 fn Shelf.named_findings(self) -> List<FindingId> {
   var named = Set<FindingId>()
   for id, dish in @report.lineage.dishes {
-    if dish.gone is none { named.extend(@report.suspicion.flags[id]) }
+    if dish.gone is not none { continue }
+    named.extend(@report.suspicion.flags[id])
+    named.extend(@watched_for(id))
   }
 
   named.keys().sorted()
@@ -56,7 +66,7 @@ fn Shelf.totals(self) -> Totals {
   Totals {
     contaminated: @under(:contaminated).size,
     suspect: @under(:suspect).size,
-    not_flagged: @under(:not_flagged).size,
+    not_flagged: @under(:watched).size + @under(:not_flagged).size,
   }
 }
 
@@ -64,6 +74,14 @@ fn Shelf.describe_group(self, heading: Heading) -> Text {
   ids = @under(heading)
   if ids.is_empty() { return "" }
   var text = "{heading.title}\n"
-  for id in ids { text.add("  {@report.describe_dish(id)}\n") }
+  for id in ids {
+    text.add("  {@report.describe_dish(id)}{@describe_watch(id)}\n")
+  }
+
   text + "\n"
+}
+
+fn Shelf.describe_watch(self, id: DishId) -> Text {
+  findings = @watched_for(id).map(finding => @report.cite(finding))
+  if findings.is_empty() { "" } else { "  watch ({findings.join(", ")})" }
 }

@@ -11,6 +11,13 @@ awk 'BEGIN {
 test "$(tail -n 1 out)" = '200,000 dishes: 1 contaminated, 149,998 suspect, 50,001 not flagged'
 test "$(grep -c 'SUSPECT (finding 1 in D199999)$' out)" = 149998
 
+{ cat deep; awk 'BEGIN { for (i = 1; i < 200000; i += 2) print "~D" i " 2026-01-01" }'; } > halved
+"$PROGRAM" --shelf halved > shelf
+totals='0 contaminated, 74,999 suspect, 25,001 not flagged'
+test "$(tail -n 1 shelf)" = "100,000 dishes on the shelf: $totals"
+test "$(grep watch shelf | tail -n +2)" \
+  = '  D50000  2026-01-01  clean isolation  watch (finding 1 in D199999)'
+
 # A pipe hands the file over in pieces, and the finding is in the last of them.
 cat deep | "$PROGRAM" > piped
 cmp out piped
@@ -29,6 +36,20 @@ awk 'BEGIN {
 }' > wide
 "$PROGRAM" wide > out
 test "$(tail -n 1 out)" = '199,801 dishes: 100,000 contaminated, 0 suspect, 99,801 not flagged'
+
+# All the findings share one isolation, which is gone with most of its transfers. Only the one dish
+# that's left should cost a list of them.
+awk 'BEGIN {
+  print ">R 2026-01-01 iso\n~R 2026-01-01\nR>Left 2026-01-01"
+  for (i = 0; i < 200; i++) {
+    print "R>D" i " 2026-01-01 x999\n~D" i ".1-999 2026-01-02"
+    for (n = 1; n <= 500; n++) print "!D" i "." n " 2026-01-02"
+  }
+}' > cleared
+"$PROGRAM" --shelf cleared > out
+test "$(tail -n 1 out)" = '1 dish on the shelf: 0 contaminated, 0 suspect, 1 not flagged'
+grep -q '^  Left  2026-01-01  watch (finding 1 in D0.1, .*, finding 100000 in D199.500)$' out
+test "$(grep -c '^Finding' out)" = 100000
 
 awk 'BEGIN { for (i = 0; i < 200000; i++) print "D" (i + 1) % 200000 ">D" i " 2026-01-01" }' > ring
 code=0

@@ -1,7 +1,7 @@
 // Works out which dishes are gone, and finds the mistakes in the labels that say so.
 part of linking
 
-// For each dish's name, the first label that says that it's gone.
+// By the name of a dish that's made, the first label that says that it's gone.
 type Gone = Map<Text, Removal>
 
 fn Linker.record_removals(self, removals: [Removal]) -> (Gone, List<Problem>) {
@@ -10,7 +10,7 @@ fn Linker.record_removals(self, removals: [Removal]) -> (Gone, List<Problem>) {
     names = removal.dish_names()
     problems += @check_removal(removal, names, gone)
     for name in names {
-      if not gone.has(name) { gone[name] = removal }
+      if @ids.has(name) and not gone.has(name) { gone[name] = removal }
     }
   }
 

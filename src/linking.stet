@@ -12,7 +12,7 @@ pub data Refused { problems: List<Problem> }
 
 // The dishes come out in the order of the printed tree: depth first, with siblings by date.
 pub fn link(labels: Labels) -> Lineage {
-  // The tree has exactly the labels' dishes, parents, dates, isolations and findings.
+  // The tree has exactly the labels' dishes, parents, dates, isolations, gone dates and findings.
   claim if succeeds { is_tree_of(result, labels) }
 
   // Labels that have a mistake are refused, and no others are.
@@ -20,6 +20,13 @@ pub fn link(labels: Labels) -> Lineage {
 
   // Each mistake is reported where it is. Where a cycle is reported is only tested.
   claim if fails refused { reports_each_bad_label(refused.problems, labels) }
+
+  // No dish that's still there is taken off the shelf, and none that was thrown out is left on it.
+  claim if succeeds {
+    every dish in result.dishes {
+      (dish.gone is not none) == any removal in labels.removals { removal.names(dish.name) }
+    }
+  }
 
   (linker, duplicates) = declare_all(labels.transfers)
   (gone, bad_removals) = linker.record_removals(labels.removals)
@@ -75,8 +82,8 @@ spec fn Linker.has_drafted(self, transfer: Transfer) -> Bool {
   }
 }
 
-spec fn Linker.has_made(self, mention: Mention, date: Date) -> Bool {
-  @ids.get(mention.name) is some(id) and @drafts[id].transfer.date <= date
+spec fn Linker.has_made(self, name: Text, date: Date) -> Bool {
+  @ids.get(name) is some(id) and @drafts[id].transfer.date <= date
 }
 
 spec fn Linker.parent_ids(self) -> [DraftId?] {
@@ -191,12 +198,12 @@ fn Linker.why_missing(self, name: Str) -> Text {
 
 fn Linker.check_parents(self, transfers: [Transfer], gone: Gone) -> List<Problem> {
   claim result.is_empty() == every transfer in transfers {
-    if transfer.parent is some(parent) { @has_made(parent, transfer.date) }
+    if transfer.parent is some(parent) { @can_transfer(parent.name, transfer.date, gone) }
   }
 
   claim every transfer in transfers {
     if transfer.parent is some(parent) {
-      @has_made(parent, transfer.date) or is_reported(result, parent)
+      @can_transfer(parent.name, transfer.date, gone) or is_reported(result, parent)
     }
   }
 
@@ -207,9 +214,10 @@ fn Linker.check_parents(self, transfers: [Transfer], gone: Gone) -> List<Problem
 }
 
 fn Linker.check_findings(self, findings: [notation.Finding]) -> List<Problem> {
-  claim result.is_empty() == every finding in findings { @has_made(finding.dish, finding.date) }
+  claim result.is_empty()
+    == every finding in findings { @has_made(finding.dish.name, finding.date) }
   claim every finding in findings {
-    @has_made(finding.dish, finding.date) or is_reported(result, finding.dish)
+    @has_made(finding.dish.name, finding.date) or is_reported(result, finding.dish)
   }
 
   findings.filter_map(finding => @check_mention(finding.dish, finding.date, "dish"))
@@ -217,7 +225,7 @@ fn Linker.check_findings(self, findings: [notation.Finding]) -> List<Problem> {
 
 // Checks that a dish exists, and had been made by the date of the label that mentions it.
 fn Linker.check_mention(self, mention: Mention, date: Date, role: Str) -> Problem? {
-  claim (result is none) == @has_made(mention, date)
+  claim (result is none) == @has_made(mention.name, date)
   claim if result is some(problem) { problem.at == mention.at }
 
   id = @ids.get(mention.name)
@@ -272,7 +280,7 @@ fn Linker.describe_cycle(self, start: DraftId) -> Text {
 }
 
 fn Linker.build(self, labels: Labels, gone: Gone, walked: Walk) -> Lineage {
-  proved require @has_dishes_of(labels.transfers)
+  proved require @has_dishes_of(labels.transfers) and @records(gone, labels.removals)
   proved require walk.is_walk_of(walked, @parent_ids()) and not walked.positions.has(none)
   claim is_tree_of(result, labels)
 

@@ -15,24 +15,49 @@ spec fn is_reported(problems: [Problem], mention: Mention) -> Bool {
   any problem in problems { problem.at == mention.at }
 }
 
-// Some label makes the dish that's mentioned, on this date or before it.
-spec fn is_made_by(transfers: [Transfer], mention: Mention, date: Date) -> Bool {
-  any transfer in transfers { transfer.makes(mention.name) and transfer.date <= date }
+// Some label makes the dish, on this date or before it.
+spec fn is_made_by(transfers: [Transfer], name: Text, date: Date) -> Bool {
+  any transfer in transfers { transfer.makes(name) and transfer.date <= date }
 }
 
-spec fn has_bad_parent(transfers: [Transfer], transfer: Transfer) -> Bool {
-  transfer.parent is some(parent) and not is_made_by(transfers, parent, transfer.date)
+// Only the first label that names the dish counts.
+spec fn gone_on(removals: [Removal], name: Text) -> Date? {
+  claim (result is not none) == any removal in removals { removal.names(name) }
+
+  last = removals.last() else return none
+  gone_on(removals[..removals.size - 1], name) else if last.names(name) { last.date } else { none }
+}
+
+spec fn is_gone_before(removals: [Removal], name: Text, date: Date) -> Bool {
+  gone_on(removals, name) is some(day) and day < date
+}
+
+spec fn has_bad_parent(labels: Labels, transfer: Transfer) -> Bool {
+  transfer.parent is some(parent)
+    and (not is_made_by(labels.transfers, parent.name, transfer.date)
+      or is_gone_before(labels.removals, parent.name, transfer.date))
+}
+
+// It names a dish that hadn't been made by its date, or that an earlier label says is gone.
+spec fn is_bad_removal(labels: Labels, index: Int) -> Bool {
+  removal = labels.removals.get(index) else return false
+  any name: Text {
+    removal.names(name)
+      and (not is_made_by(labels.transfers, name, removal.date)
+        or gone_on(labels.removals[..index], name) is not none)
+  }
 }
 
 spec fn has_bad_dish(transfers: [Transfer], finding: notation.Finding) -> Bool {
-  not is_made_by(transfers, finding.dish, finding.date)
+  not is_made_by(transfers, finding.dish.name, finding.date)
 }
 
 // Any mistake other than a cycle.
 spec fn has_bad_label(labels: Labels) -> Bool {
   labels.problems.size > 0
     or has_duplicate(labels.transfers)
-    or (any transfer in labels.transfers { has_bad_parent(labels.transfers, transfer) })
+    or (any transfer in labels.transfers { has_bad_parent(labels, transfer) })
+    or (any index in 0..labels.removals.size { is_bad_removal(labels, index) })
     or any finding in labels.findings { has_bad_dish(labels.transfers, finding) }
 }
 
@@ -59,9 +84,12 @@ spec fn reports_each_bad_label(problems: [Problem], labels: Labels) -> Bool {
       if is_duplicate(transfers, index) { is_reported(problems, transfer.made) }
     })
     and (every transfer in transfers {
-      if transfer.parent is some(parent) and has_bad_parent(transfers, transfer) {
+      if transfer.parent is some(parent) and has_bad_parent(labels, transfer) {
         is_reported(problems, parent)
       }
+    })
+    and (every index, removal in labels.removals {
+      if is_bad_removal(labels, index) { is_reported(problems, removal.dish) }
     })
     and every finding in labels.findings {
       if has_bad_dish(transfers, finding) { is_reported(problems, finding.dish) }
@@ -116,6 +144,7 @@ spec fn is_tree_of(lineage: Lineage, labels: Labels) -> Bool {
   invents_no_dish(lineage.dishes, labels.transfers)
     and loses_no_dish(lineage.dishes, labels.transfers)
     and repeats_no_dish(lineage.dishes)
+    and (every dish in lineage.dishes { dish.gone == gone_on(labels.removals, dish.name) })
     and lineage.findings.size == labels.findings.size
     and every id, finding in lineage.findings {
       is_finding_of(lineage.dishes, finding, labels.findings[id])

@@ -56,9 +56,21 @@ pub data Finding { dish: Mention, date: Date, note: Text }
 pub data Removal { dish: Mention, range: Range?, date: Date }
 pub data Range { first: BatchSize, last: BatchSize } where first <= last
 
+pub spec fn Removal.names(self, name: [u8]) -> Bool {
+  Range { first, last } = @range else return name == @dish.name
+  any number in first..=last { name == @dish.name + "." + signed_decimal(number) }
+}
+
 pub fn Removal.dish_names(self) -> List<Text> {
+  claim every name: Text { result.has(name) == @names(name) }
+
   Range { first, last } = @range else return [@dish.name]
-  List.filled_by(last - first + 1, index => "{@dish.name}.{first + index}")
+  names = List.filled_by(last - first + 1, index => "{@dish.name}.{first + index}")
+  prove every number in first..=last {
+    names[number - first] == @dish.name + "." + signed_decimal(number)
+  }
+
+  names
 }
 
 // The labels that could be read, in the order of the file, and a problem for each other one.

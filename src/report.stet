@@ -1,5 +1,5 @@
 // Words what the command prints for a file that has no mistakes.
-part report_shelf
+part report_shelf, report_shelf_rule
 
 import unicode/wrapping
 import ./lineage { DishId, FindingId, Lineage }

@@ -9,7 +9,7 @@ table Heading  | title: Str {
 }
 
 pub fn write_shelf(lineage: Lineage) -> Text {
-  shelf = Shelf { report: Report(lineage), watch: Watch(lineage) }
+  shelf = Shelf(lineage)
   var text = ""
   for heading in Heading.all { text.add(shelf.describe_group(heading)) }
   for finding in shelf.named_findings() { text.add("{shelf.report.introduce_finding(finding)}\n") }
@@ -21,13 +21,20 @@ pub fn write_shelf(lineage: Lineage) -> Text {
 }
 
 type Shelf { report: Report, watch: Watch }
+  claim @watch.is_of(@report.lineage)
+
+fn Shelf.new(lineage: Lineage) -> Shelf { Shelf { report: Report(lineage), watch: Watch(lineage) } }
 
 // The findings that a dish is watched for. A flagged dish isn't watched.
 fn Shelf.watched_for(self, id: DishId) -> [FindingId] {
+  claim every finding: FindingId { result.has(finding) == @report.is_watched_for(id, finding) }
+
   if @report.suspicion.flags[id].is_empty() { @watch.findings_near(id) } else { [] }
 }
 
 fn Shelf.heading_of(self, id: DishId) -> Heading {
+  claim result == @report.first_heading_that_fits(id)
+
   flags = @report.suspicion.flags[id]
   if flags.any(finding => @report.found_in(finding) == id) {
     :contaminated
@@ -42,6 +49,8 @@ fn Shelf.heading_of(self, id: DishId) -> Heading {
 
 // A lineage's dishes are already in the tree's order.
 fn Shelf.under(self, heading: Heading) -> List<DishId> {
+  claim result == @report.dishes_under(heading)
+
   var ids = List<DishId>()
   for id, dish in @report.lineage.dishes {
     if dish.gone is none and @heading_of(id) == heading { ids.push(id) }
@@ -52,8 +61,17 @@ fn Shelf.under(self, heading: Heading) -> List<DishId> {
 
 // The findings that the shelf's rows name, by number.
 fn Shelf.named_findings(self) -> List<FindingId> {
+  claim result.is_sorted()
+  claim every finding: FindingId {
+    result.has(finding) == any id in 0..@report.lineage.dishes.size { @report.names(id, finding) }
+  }
+
   var named = Set<FindingId>()
   for id, dish in @report.lineage.dishes {
+    invariant every finding: FindingId {
+      named.has(finding) == any done in 0..id { @report.names(done, finding) }
+    }
+
     if dish.gone is not none { continue }
     named.extend(@report.suspicion.flags[id])
     named.extend(@watched_for(id))
@@ -63,6 +81,12 @@ fn Shelf.named_findings(self) -> List<FindingId> {
 }
 
 fn Shelf.totals(self) -> Totals {
+  spec ids = range_list(0, @report.lineage.dishes.size)
+  claim result.contaminated == ids.count(id => @report.is_under(id, :contaminated))
+  claim result.suspect == ids.count(id => @report.is_under(id, :suspect))
+  claim result.contaminated + result.suspect + result.not_flagged
+    == ids.count(id => @report.is_on_shelf(id))
+
   Totals {
     contaminated: @under(:contaminated).size,
     suspect: @under(:suspect).size,

@@ -1,8 +1,8 @@
 // Words what the command prints for a file that has no mistakes.
-part report_shelf, report_shelf_rule
+part report_shelf, report_shelf_rule, report_shelf_harm
 
 import unicode/wrapping
-import ./lineage { DishId, FindingId, Lineage }
+import ./lineage { Dish, DishId, FindingId, Lineage }
 import ./suspicion { Suspicion }
 import ./tree
 import ./watch { Watch }

@@ -20,7 +20,7 @@ pub fn write_shelf(lineage: Lineage) -> Text {
   text
 }
 
-type Shelf { report: Report, watch: Watch }
+pub type Shelf { report: Report, watch: Watch }
   claim @watch.is_of(@report.lineage)
 
 fn Shelf.new(lineage: Lineage) -> Shelf { Shelf { report: Report(lineage), watch: Watch(lineage) } }
@@ -50,6 +50,9 @@ fn Shelf.heading_of(self, id: DishId) -> Heading {
 // A lineage's dishes are already in the tree's order.
 fn Shelf.under(self, heading: Heading) -> List<DishId> {
   claim result == @report.dishes_under(heading)
+  claim every id: DishId {
+    result.count_of(id) == if @report.is_under(id, heading) { 1 } else { 0 }
+  }
 
   var ids = List<DishId>()
   for id, dish in @report.lineage.dishes {

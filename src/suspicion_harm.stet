@@ -109,3 +109,21 @@ spec fn have_same_ancestry(first: [Dish], second: [Dish]) -> Bool {
     dish.parent == second[id].parent and dish.is_isolation == second[id].is_isolation
   }
 }
+
+// Throwing a dish out clears no other dish, and condemns none.
+pub proof fn being_gone_never_changes_a_flag(
+  first: Lineage,
+  second: Lineage,
+  id: DishId,
+  finding: FindingId,
+) {
+  require first.findings == second.findings, first.dishes.size == second.dishes.size
+  require every at, dish in first.dishes {
+    second.dishes[at] == Dish { ..dish, gone: second.dishes[at].gone }
+  }
+
+  require id < first.dishes.size
+  claim assess(first).flags[id].has(finding) == assess(second).flags[id].has(finding)
+
+  if finding < first.findings.size { dates_never_change_a_flag(first, second, id, finding) }
+}

@@ -24,6 +24,7 @@ pub spec fn is_near(lineage: Lineage, id: Int, finding: Int) -> Bool {
 
 pub spec fn Watch.is_of(self, lineage: Lineage) -> Bool {
   @last_isolations.size == lineage.dishes.size
+    and @by_isolation.size == lineage.dishes.size
     and (every id, isolation in @last_isolations {
       isolation == last_isolation(lineage.dishes, id)
     })

@@ -1,0 +1,47 @@
+// What must never happen to a grower who pulls dishes by the shelf's list. These claims don't use
+// the rule's words, so they would catch a mistake that the rule and the code share.
+part of report
+
+// No dish is overlooked or listed twice, and nobody looks for one that's gone.
+pub proof fn each_dish_that_is_left_is_listed_once(shelf: Shelf, id: DishId) {
+  require id < shelf.report.lineage.dishes.size
+  claim if shelf.under(:contaminated) returns contaminated
+      and shelf.under(:suspect) returns suspect
+      and shelf.under(:watched) returns watched
+      and shelf.under(:not_flagged) returns others {
+    (contaminated + suspect + watched + others).count_of(id)
+      == if shelf.report.lineage.dishes[id].gone is none { 1 } else { 0 }
+  }
+}
+
+// A flagged dish is never listed as not flagged, and no other dish is listed as flagged.
+pub proof fn a_heading_agrees_with_the_flags(shelf: Shelf, id: DishId) {
+  claim every heading: Heading {
+    if shelf.under(heading).has(id) {
+      suspicion.assess(shelf.report.lineage).flags[id].is_empty()
+        == (heading is :watched | :not_flagged)
+    }
+  }
+}
+
+// If a transfer from an isolation is contaminated, neither the isolation nor another transfer from
+// it looks safe, even if the contaminated one is gone. A transfer here isn't itself an isolation.
+pub proof fn a_bad_transfer_casts_doubt(
+  shelf: Shelf,
+  finding: FindingId,
+  source: DishId,
+  id: DishId,
+) {
+  spec lineage = shelf.report.lineage
+
+  require finding < lineage.findings.size, source < lineage.dishes.size, id < lineage.dishes.size
+  require lineage.dishes[source].is_isolation
+  require is_transfer_from(lineage.dishes[lineage.findings[finding].dish], source)
+  require id == source or is_transfer_from(lineage.dishes[id], source)
+
+  claim not shelf.under(:not_flagged).has(id)
+}
+
+spec fn is_transfer_from(dish: Dish, source: DishId) -> Bool {
+  dish.parent == source and not dish.is_isolation
+}

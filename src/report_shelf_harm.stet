@@ -40,6 +40,10 @@ pub proof fn a_bad_transfer_casts_doubt(
   require id == source or is_transfer_from(lineage.dishes[id], source)
 
   claim not shelf.under(:not_flagged).has(id)
+
+  // Both dishes have the source as their last isolation.
+  prove watch.last_isolation(lineage.dishes, source) == source
+  prove watch.is_near(lineage, id, finding)
 }
 
 spec fn is_transfer_from(dish: Dish, source: DishId) -> Bool {

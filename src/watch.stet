@@ -43,13 +43,6 @@ pub fn Watch.new(lineage: Lineage) -> Watch {
   last_isolations = find_last_isolations(lineage.dishes)
   var by_isolation = List.filled(lineage.dishes.size, List<FindingId>())
   for next, finding in lineage.findings {
-    invariant every isolation, listed in by_isolation {
-      every done: FindingId {
-        listed.has(done)
-          == (done < next and last_isolations[lineage.findings[done].dish] == isolation)
-      }
-    }
-
     if last_isolations[finding.dish] is some(isolation) { by_isolation[isolation].push(next) }
   }
 

@@ -27,7 +27,8 @@ The owner has settled these five:
   says to watch it and its other branches.
 - Each dish of a batch is its own transfer, so a finding reaches batch mates only through their
   parent.
-- "Newer" goes by ancestry. A clean isolation stops a finding whether it was made before or after it.
+- "Newer" goes by ancestry. A clean isolation stops a finding whether it was made before or after
+  it.
 - Findings aren't grouped. Each dish lists every finding that reaches it.
 - `x003` is a batch of 3, whose dishes are B.1 to B.3. Any year from 0000 to 9999 is accepted.
 

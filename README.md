@@ -1,7 +1,8 @@
 # lineage
 
 Reads a file of culture transfer labels, prints the family tree, and shows which dishes each
-contamination finding puts under suspicion.
+contamination finding puts under suspicion. With `--shelf`, it lists the dishes that are left
+instead.
 
     stet build
     tmp/main examples/oyster.txt    # With no file, it reads standard input.
@@ -43,7 +44,14 @@ Finding 1 (line 9): D.1 was found contaminated on 2026-03-09
 10 dishes: 1 contaminated, 3 suspect, 6 not flagged
 ```
 
-A branch that's more than ten generations deep is continued in a section of its own.
+A branch that's more than ten generations deep is continued in a section of its own. A dish that's
+gone stays in the tree, and its row has `gone` and the date before any flags:
+
+    C.1  2026-02-14  gone 2026-03-01  SUSPECT (finding 1 in D.1)
+
+Findings aren't grouped: each dish lists every finding that reaches it. So output and memory grow
+with dishes times findings. In one family with no isolations, 2,000 dishes and 200 findings print
+12 MB, and 20,000 dishes and 2,000 findings print 1.3 GB and need 2 GB of memory.
 
 ## The notation
 
@@ -62,6 +70,7 @@ Write one label on each line, in any order.
 - A name is made of A-Z, a-z, 0-9, `-` and `_`. Case matters, and each name is made only once.
 - Only a `~` label can have a range. Its numbers are 1 to 999, without leading zeros, and the first
   is no greater than the second. `~B2-5` has no dot, so it names one dish.
+- `x003` is a batch of 3, and a year can be any four digits.
 - `#` begins a comment. A finding's comment is printed as its note, and no other is printed.
 - The file is UTF-8 text, with no control characters other than tabs and line endings. Nor can it
   have Unicode's line and paragraph separators, its marks of text direction (such as U+200F), or the
@@ -78,8 +87,56 @@ clean isolation. If an isolation is itself found contaminated, suspicion only go
 ambiguous. A dish can be made, transferred from and found contaminated on one day. A dish that's
 made from a suspect one after the finding is suspect too.
 
-"Not flagged" means that no finding reaches a dish, and not that it's clean. NOTES.md has the places
-where the spec could be read another way.
+Each dish of a batch is its own transfer, so a finding reaches batch mates only through their
+parent.
+
+A dish's being gone never changes a flag. Suspicion passes through it both ways, and its findings
+still count.
+
+"Not flagged" means that no finding reaches a dish, and not that it's clean.
+
+## The shelf
+
+`--shelf` prints the dishes that aren't gone, instead of the tree. The input, the mistakes and the
+exit codes are the same. Add these labels to the file above:
+
+```
+~OY    2026-01-20
+~A.2   2026-02-10  # used for grain
+~C.1   2026-03-01
+~D.1-2 2026-03-12
+~B     2026-03-20
+```
+
+and `tmp/main --shelf FILE` prints:
+
+```
+Suspect
+  F  2026-03-12  SUSPECT (finding 1 in D.1)
+
+Not flagged, but watch
+  C.2  2026-02-14  watch (finding 1 in D.1)
+
+Not flagged
+  A.1  2026-01-20
+  E  2026-03-12  clean isolation
+
+Finding 1 (line 9): D.1 was found contaminated on 2026-03-09
+  Note: green mold at the rim
+
+4 dishes on the shelf: 0 contaminated, 1 suspect, 3 not flagged
+```
+
+Each dish goes under the first heading that fits, of `Contaminated`, `Suspect`, `Not flagged, but
+watch` and `Not flagged`. Empty groups are left out. The rows are the tree's, in its order: a dish,
+its descendants, and then its next sibling. After them come the findings that a row names, and the
+totals. An empty shelf has only the totals.
+
+A dish's *last isolation* is itself if it's a clean isolation, or else its nearest ancestor that is
+one, if any. An unflagged dish is watched if it has the same last isolation as a contaminated dish,
+gone or not, and its row ends with all such findings. So when five of an isolation's six transfers
+are contaminated, the sixth is watched, and so is the isolation. This isn't a flag: the tree doesn't
+show it, and the totals count a watched dish as not flagged.
 
 ## Mistakes
 
@@ -90,17 +147,20 @@ Each of these is reported with a line and a column, and once for a label, even i
 - `impossible date`: a label is dated before the dish that it names was made, or a transfer is dated
   after its parent was gone. The same day is fine. A finding may be dated after its dish was gone,
   since results can come late.
-- `already gone`: an earlier line says that the dish is gone. Only the first such line counts.
+- `already gone`: an earlier line says that the dish is gone. The message gives the first such line,
+  which is the only one that counts.
 
-Nothing is guessed, and no tree is printed, since part of a tree could make a suspect dish look safe.
+Nothing is guessed, and no tree or shelf is printed, since part of one could make a suspect dish
+look safe.
 
     $ printf '>A 2026-01-04 x3\nA>B 2026-01-20\n' | tmp/main
     <stdin>:2:1: missing parent: no dish is named A, and line 1 makes A.1 to A.3
     lineage: 1 problem, so no tree was printed
 
-The exit code is 0 if the tree was printed, with or without findings, 1 for mistakes in the labels,
-2 for a wrong argument or a file that can't be read, and 3 if the tree couldn't be written. But if
-the reader of a pipe leaves early, as with `| head`, the command stops quietly with 141.
+The exit code is 0 if the report was printed, with or without findings, 1 for mistakes in the
+labels, 2 for a wrong argument or a file that can't be read, and 3 if the report couldn't be
+written. But if the reader of a pipe leaves early, as with `| head`, the command stops quietly with
+141.
 
 ## What's proved, and what's tested
 
@@ -111,12 +171,14 @@ the reader of a pipe leaves early, as with `| head`, the command stops quietly w
 
 **Proved,** of any labels, as they were read:
 
-- They are refused if there's a malformed line, a duplicate name, a missing parent, a finding in a
-  missing dish, an impossible date or circular ancestry. No others are refused.
+- They are refused if there's a malformed line, a duplicate name, a missing parent, a missing dish,
+  an impossible date, a dish that's already gone or circular ancestry. No others are refused.
 - Each of those mistakes, other than a cycle, has a problem listed at its line and column. That a
-  cycle is listed at all, where it is, and that nothing else is listed, are only tested.
+  cycle is listed at all, where it is, and that nothing else is listed, are only tested. So is that
+  a `~` label with several kinds of mistake has each of them listed.
 - If they're accepted, the tree has each dish that they make, once, and no other. Each has its
-  label's parent, date and isolation mark.
+  label's parent, date and isolation mark. It's gone just if a `~` label names it, by itself or in a
+  range, and has that label's date.
 - The tree has just their findings, in their order, each with its dish, date, line and note.
 
 **Proved,** of the flags that are worked out for any tree and any findings:
@@ -126,29 +188,45 @@ the reader of a pipe leaves early, as with `| head`, the command stops quietly w
 - An ordinary transfer from a flagged dish has all of that dish's flags.
 - A flagged dish's parent has all of its flags, unless one of the two is a clean isolation.
 - No finding flags a dish in another family, or on the other side of a clean isolation.
-- Dates never change a flag.
+- Dates never change a flag, and nor does a dish's being gone.
 - The dish that's chosen for a finding's "Reaches back to" is the one where the rule stops going
-  back. Those for "Suspect" are exactly the other dishes that it flags, and those for "Stops at clean
-  isolations" are exactly the isolations made from a dish that it flags.
+  back. Those for "Suspect" are exactly the other dishes that it flags, and those for "Stops at
+  clean isolations" are exactly the isolations made from a dish that it flags.
 - The totals count each dish once, as contaminated, suspect or not flagged.
+
+**Proved,** of the shelf that's worked out for any tree and any findings:
+
+- Each dish that isn't gone is in one group, once, and no gone dish is in any. Its group is the
+  first that fits, and each group keeps the order of the tree's list of dishes.
+- A dish is under `Contaminated` or `Suspect` only if it's flagged, and under the other two headings
+  only if it isn't.
+- A dish is watched for exactly the findings that share its last isolation, unless it's flagged.
+- If an ordinary transfer from an isolation is contaminated, neither the isolation nor another
+  ordinary transfer from it is under plain `Not flagged`.
+- The findings that are chosen are exactly those that flag a dish on the shelf, or that one is
+  watched for. They're in order of number.
+- The totals count each dish on the shelf once, as contaminated, suspect or not flagged.
+
+That the printed rows are those groups', with the tree's flags, is only tested.
 
 **Proved,** of the command:
 
 - If the labels are refused, it exits with 1 and prints nothing on standard output. It sends a line
   to standard error for each problem that was listed.
 - If they're accepted, it exits with 0, unless writing the output fails.
-- If its arguments ask for a tree and it exits with 0, it has read its input to the end. It has
-  printed all of the text that it made of that input, and nothing else. That the input is the file
-  that was named is only tested.
+- If its arguments ask for a report and it exits with 0, it has read its input to the end. It has
+  printed all of the text that it made of that input, and nothing else: the shelf with `--shelf`,
+  and otherwise the tree. That the input is the file that was named is only tested.
 
 The proofs don't rule out a crash, or running out of memory or time.
 
 **Checked on every run:** the finished tree has no cycle, and each parent and each finding's dish is
 in it. No label makes a name that has a dot.
 
-**Only tested:** what each label is read as, the order of siblings and of mistakes, that no flag or
-list names anything twice, and all that turns the tree, the flags, the lists, the totals and the
-mistakes into text. The tests have a slow model, in src/model_*.tests, with its own reader, list of
-mistakes and report. On generated and damaged files, the program has to give the model's report byte
-for byte, or else just the model's mistakes, by kind, line and column. The rest of each message has
-only fixed examples. The built program is run on files of 200,000 dishes.
+**Only tested:** what each label is read as, the order of siblings, of mistakes and of a row's
+findings, that no flag or list names anything twice, and all that turns the tree, the shelf, the
+flags, the lists, the totals and the mistakes into text. So is that a file with no `~` label prints
+the tree that it always did. The tests have a slow model, in src/model_*.tests, with its own reader,
+list of mistakes and reports. On generated and damaged files, the program has to give the model's
+tree and shelf byte for byte, or else just the model's mistakes, by kind, line and column. The rest
+of each message has only fixed examples. The built program is run on files of 200,000 dishes.

@@ -111,9 +111,11 @@ test "the tree, the shelf, the findings and the totals are the model's, in any o
   steps: List<Step>,
   seed: u64,
 ) {
-  lab = lab_of(steps, seed)
-  expect_same_report(lab.file())
-  expect_same_report(lab.file_with_removals(seed))
+  expect_same_report(lab_of(steps, seed).file())
+}
+
+test "so are they when some of the dishes are gone" (steps: List<Step>, seed: u64) {
+  expect_same_report(lab_of(steps, seed).file_with_removals(seed))
 }
 
 // Generated lists are too short, and have too many findings, to make families like these. Each

@@ -2,7 +2,11 @@
 
 ## Open questions about the spec
 
-None.
+- `--from` leaves out the findings in other dishes. Should their flags on the covered dishes go too?
+  They stay, or a suspect dish would look safe, against rule 1. So in the tree a flag can name a
+  finding that has no section. Should that section be printed?
+- With `--from`, the findings under the shelf "work as today". That's taken to mean every finding
+  that a row names, even one in a dish that's left out.
 
 ## Rules that must always hold
 
@@ -10,14 +14,17 @@ None.
 2. A clean isolation holds both ways: no finding on one side of it flags a dish on the other.
 3. A dish that was found contaminated is always flagged, even if it was declared clean.
 4. Every flag names the finding that caused it.
-5. The tree shows every dish once, under the parent that its label names.
+5. The tree shows every dish once, under the parent that its label names. With `--from`, it has one
+   row for that dish, at the margin, one for each of its descendants, and none for any other dish.
 6. A malformed label, a missing parent or circular ancestry is reported with its location. Nothing
    is guessed, and no tree or shelf is printed from a file that has a mistake.
 7. A dish's being gone never changes a flag: suspicion passes through it both ways, and its findings
    still count.
 8. The shelf lists every dish that isn't gone, once, with just the flags that the tree gives it, and
-   no other dish.
+   no other dish. With `--from`, that goes for just that dish and its descendants.
 9. A file that was accepted before there were `~` labels prints the same tree report.
+10. `--from` never changes a dish's flags, what it's watched for, or a finding's number. Those come
+    from the whole file. Without `--from`, every report is as it was before there was that option.
 
 ## Other rules
 
@@ -48,3 +55,6 @@ The rest are the builder's choices:
 - The first `~` label that names a dish counts even if it has a mistake, unless it's malformed. So a
   later one is `already gone`, and transfers from the dish are checked against the first one's date.
 - `~B` doesn't stand for the whole of a batch B. It's a missing dish, as `!B` is.
+- The argument after `--from` is always the name, since a dish's name can begin with `-`. If the
+  option is given twice, the last one counts.
+- In `no dish is named`, a character that a terminal would act on is escaped.

@@ -33,3 +33,18 @@ pub fn Lineage.children(self) -> List<List<DishId>> {
 
   children
 }
+
+// The name has to be just as the tree prints it.
+pub fn Lineage.find_dish(self, name: Str) -> DishId? {
+  @dishes.find_where(dish => dish.name == name)
+}
+
+// For each dish, whether it's `top` or descends from it. With no top, every dish is covered.
+pub fn Lineage.covered_from(self, top: DishId?) -> List<Bool> {
+  var covered = List<Bool>()
+  for id, dish in @dishes {
+    covered.push(top is none or top == id or (dish.parent is some(parent) and covered[parent]))
+  }
+
+  covered
+}

@@ -101,9 +101,10 @@ fn Lab.file_with_removals(self, seed: u64) -> Text {
 
 fn printed(file: [u8]) -> Text { report.write(linking.link(notation.read(file))) }
 
-fn expect_same_report(file: [u8]) {
+fn expect_same_report(file: [u8], from: Text? = none) {
   (lineage, labels) = (linking.link(notation.read(file)), model_reader.read(file))
-  expect report.write(lineage) == model_report.write(labels)
+  top = from.map(name => lineage.find_dish(name) else panic("{name} is missing"))
+  expect report.write(lineage, top) == model_report.write(labels, from)
   expect report.write_shelf(lineage) == model_report.write_shelf(labels)
 }
 
@@ -140,6 +141,18 @@ test "so are those of deep or broad families with few findings" {
 
 test "so are those of the largest batch, whose tenth dish comes after its ninth" {
   expect_same_report(">A 2026-01-04\nA>B 2026-01-05 x999\nB.10>C 2026-01-05 x2\n!C.1 2026-01-05")
+}
+
+test "so are those from any one dish" (first: Step, steps: List<Step>, seed: u64, chosen: u8) {
+  lab = lab_of([first] + steps, seed)
+  from = lab.plates[Int(chosen) % lab.plates.size].name
+  expect_same_report(lab.file_with_removals(seed), from)
+}
+
+test "so are those from a dish of a deep or broad family" {
+  seed = u64(each(0..8))
+  lab = lab_of(large_family(seed, each(4, 100)), seed)
+  expect_same_report(lab.file_with_removals(seed), lab.plates[each(2, 7, 20, 60)].name)
 }
 
 // Each dish's row without its branch and its date, in the order of the steps.

@@ -33,12 +33,18 @@ fn lab_of(labels: Labels) -> Lab {
   lab
 }
 
-pub fn write(labels: Labels) -> Text {
+pub fn write(labels: Labels, from: Text? = none) -> Text {
   lab = lab_of(labels)
+  plates = lab.covered(from)
   var text = ""
-  for founder in lab.children(none) { text.add(lab.family(founder)) }
-  for index, followed in lab.traces { text.add(lab.explanation(index + 1, followed)) }
-  text + lab.totals(lab.plates, "")
+  for top in lab.at_margin(from) { text.add(lab.family(top)) }
+  for index, followed in lab.traces {
+    if plates.any(plate => plate.name == followed.finding.dish.text) {
+      text.add(lab.explanation(index + 1, followed))
+    }
+  }
+
+  text + lab.totals(plates, "")
 }
 
 // The headings and the findings are chosen by what the rows say.
@@ -87,6 +93,14 @@ fn Lab.children(self, parent: Text?) -> List<Plate> {
 
 fn Lab.descendants(self, parent: Text?) -> List<Plate> {
   @children(parent).flat_map(child => [child] + @descendants(child.name))
+}
+
+fn Lab.at_margin(self, from: Text?) -> List<Plate> {
+  if from is none { @children(none) } else { @plates.filter(plate => plate.name == from) }
+}
+
+fn Lab.covered(self, from: Text?) -> List<Plate> {
+  @at_margin(from).flat_map(top => [top] + @descendants(top.name))
 }
 
 fn Lab.follow(self, finding: Finding) -> Trace {

@@ -9,28 +9,32 @@ import ./watch { Watch }
 
 const list_width = 76.0
 
-pub fn write(lineage: Lineage) -> Text {
-  report = Report(lineage)
-  var text = tree.draw(lineage, id => report.describe_dish(id))
-  stops = report.stops()
-  for finding, suspects in report.suspects() {
-    text.add(report.describe_finding(finding, suspects, stops[finding]))
+// Covers `top` and its descendants, or every dish if there's no top.
+pub fn write(lineage: Lineage, top: DishId? = none) -> Text {
+  report = Report(lineage, top)
+  var text = tree.draw(lineage, top, id => report.describe_dish(id))
+  (suspects, stops) = (report.suspects(), report.stops())
+  for finding in report.covered_findings() {
+    text.add(report.describe_finding(finding, suspects[finding], stops[finding]))
   }
 
-  text.add("{count_dishes(lineage.dishes.size)}: {report.totals().describe()}\n")
+  totals = report.totals()
+  text.add("{count_dishes(totals.count())}: {totals.describe()}\n")
   text
 }
 
-type Report { lineage: read Lineage, suspicion: Suspicion }
+// Suspicion comes from the whole lineage, since a finding in a dish that isn't covered can still
+// reach one that is.
+type Report { lineage: read Lineage, suspicion: Suspicion, covered: List<Bool> }
   claim @suspicion == suspicion.assess(@lineage)
   claim @suspicion.flags.size == @lineage.dishes.size
   claim every id, finding in @lineage.findings { @suspicion.flags[finding.dish].has(id) }
 
-fn Report.new(lineage: Lineage) -> Report {
+fn Report.new(lineage: Lineage, top: DishId?) -> Report {
   assessed = suspicion.assess(lineage)
   prove every id, finding in lineage.findings { assessed.flags[finding.dish].has(id) }
 
-  Report { lineage, suspicion: assessed }
+  Report { lineage, suspicion: assessed, covered: lineage.covered_from(top) }
 }
 
 // A dish that's both contaminated and suspect counts as contaminated.
@@ -73,6 +77,16 @@ fn Report.describe_dish(self, id: DishId) -> Text {
   if not own.is_empty() { row.add("  CONTAMINATED ({own.join(", ")})") }
   if not others.is_empty() { row.add("  SUSPECT ({others.join(", ")})") }
   row
+}
+
+// The findings in the covered dishes, by number.
+fn Report.covered_findings(self) -> List<FindingId> {
+  var ids = List<FindingId>()
+  for id, finding in @lineage.findings {
+    if @covered[finding.dish] { ids.push(id) }
+  }
+
+  ids
 }
 
 // For each finding, the dishes that it flags, other than the one that it was found in.
@@ -177,6 +191,7 @@ fn Report.totals(self) -> Totals {
       == ids[..id].count(done => @flags_of(done).size > 0 and not @is_contaminated(done))
     invariant totals.not_flagged == ids[..id].count(done => @flags_of(done).size == 0)
 
+    if not @covered[id] { continue }
     if flags.is_empty() {
       totals.not_flagged += 1
     } else if flags.any(finding => @found_in(finding) == id) {
@@ -190,6 +205,8 @@ fn Report.totals(self) -> Totals {
 }
 
 fn count_dishes(count: Int) -> Text { count.with_noun("dish", "dishes") }
+
+fn Totals.count(self) -> Int { @contaminated + @suspect + @not_flagged }
 
 fn Totals.describe(self) -> Text {
   counts = [

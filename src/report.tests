@@ -1,7 +1,10 @@
 import ./linking
 import ./notation
 
-fn report_of(file: Str) -> Text { write(linking.link(notation.read(file))) }
+fn report_of(file: Str, from: Str = "") -> Text {
+  lineage = linking.link(notation.read(file))
+  write(lineage, lineage.find_dish(from))
+}
 
 test "a dish names every finding that reaches it, in the order of the file" {
   file = """
@@ -56,6 +59,18 @@ test "a row says that a dish is gone after its isolation mark, and before its fl
       Reaches back to: A itself, a clean isolation
 
     1 dish: 1 contaminated, 0 suspect, 0 not flagged
+
+    """
+}
+
+test "a finding in an ancestor, a sibling or a cousin still flags the covered dishes" {
+  found = each("A", "B.1", "C")
+  file = ">A 2026-01-01\nA>B 2026-01-02 x2\nB.1>C 2026-01-03\nB.2>D 2026-01-03\n!{found} 2026-01-04"
+  expect report_of(file, from: "B.2") == """
+    B.2  2026-01-02  SUSPECT (finding 1 in {found})
+    └─ D  2026-01-03  SUSPECT (finding 1 in {found})
+
+    2 dishes: 0 contaminated, 2 suspect, 0 not flagged
 
     """
 }

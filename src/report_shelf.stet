@@ -15,15 +15,16 @@ pub fn write_shelf(lineage: Lineage) -> Text {
   for finding in shelf.named_findings() { text.add("{shelf.report.introduce_finding(finding)}\n") }
 
   totals = shelf.totals()
-  count = totals.contaminated + totals.suspect + totals.not_flagged
-  text.add("{count_dishes(count)} on the shelf: {totals.describe()}\n")
+  text.add("{count_dishes(totals.count())} on the shelf: {totals.describe()}\n")
   text
 }
 
 pub type Shelf { report: Report, watch: Watch }
   claim @watch.is_of(@report.lineage)
 
-fn Shelf.new(lineage: Lineage) -> Shelf { Shelf { report: Report(lineage), watch: Watch(lineage) } }
+fn Shelf.new(lineage: Lineage) -> Shelf {
+  Shelf { report: Report(lineage, none), watch: Watch(lineage) }
+}
 
 // The findings that a dish is watched for. A flagged dish isn't watched.
 fn Shelf.watched_for(self, id: DishId) -> [FindingId] {

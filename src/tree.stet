@@ -15,18 +15,23 @@ type Drawing {
   text: Text = "",
 }
 
-// Draws one row for each dish, and an empty line after each section.
-pub fn draw(lineage: Lineage, describe: fn(DishId) -> Text) -> Text {
+// Draws one row for `top` and for each of its descendants, or for every dish if there's no top.
+// An empty line follows each section.
+pub fn draw(lineage: Lineage, top: DishId?, describe: fn(DishId) -> Text) -> Text {
   var drawing = Drawing { children: lineage.children() }
   for id, dish in lineage.dishes {
-    if dish.parent is not none { continue }
-    drawing.add_section(describe(id), id, describe)
-    while drawing.to_continue.pop_front() is some(top) {
-      drawing.add_section("{lineage.dishes[top].name}, continued", top, describe)
-    }
+    is_at_margin = if top is none { dish.parent is none } else { top == id }
+    if is_at_margin { drawing.add_family(lineage, id, describe) }
   }
 
   drawing.text
+}
+
+fn Drawing.add_family(edit self, lineage: Lineage, top: DishId, describe: fn(DishId) -> Text) {
+  @add_section(describe(top), top, describe)
+  while @to_continue.pop_front() is some(next) {
+    @add_section("{lineage.dishes[next].name}, continued", next, describe)
+  }
 }
 
 fn Drawing.add_section(edit self, heading: Str, top: DishId, describe: fn(DishId) -> Text) {

@@ -2,10 +2,10 @@ import ./linking
 import ./notation
 
 // Draws just the names, for links that are written as in ">A A>B".
-fn drawn(links: Str) -> Text {
+fn drawn(links: Str, from: Str = "") -> Text {
   file = links.words().map(link => "{link} 2026-01-04").join("\n")
   lineage = linking.link(notation.read(file))
-  draw(lineage, id => lineage.dishes[id].name)
+  draw(lineage, lineage.find_dish(from), id => lineage.dishes[id].name)
 }
 
 test "a branch's line passes the rows of its elder siblings" {
@@ -47,4 +47,9 @@ test "a deep branch is continued after its family, and before the next one" {
 
 
     """
+}
+
+test "a chosen dish is at the margin, without its parent or its siblings" {
+  expect drawn(">A A>B B>C B>D A>E E>F >G", from: "B") == "B\n├─ C\n└─ D\n\n"
+  expect drawn(">A A>B B>C B>D A>E E>F >G", from: "F") == "F\n\n"
 }

@@ -105,7 +105,7 @@ fn expect_same_report(file: [u8], from: Text? = none) {
   (lineage, labels) = (linking.link(notation.read(file)), model_reader.read(file))
   top = from.map(name => lineage.find_dish(name) else panic("{name} is missing"))
   expect report.write(lineage, top) == model_report.write(labels, from)
-  expect report.write_shelf(lineage) == model_report.write_shelf(labels)
+  expect report.write_shelf(lineage, top) == model_report.write_shelf(labels, from)
 }
 
 test "the tree, the shelf, the findings and the totals are the model's, in any order of labels" (
@@ -209,6 +209,29 @@ test "the shelf has just the tree's rows that aren't gone" (steps: List<Step>, s
     in_tree = dish_rows(report.write(lineage))
     expect in_tree.size == lab.plates.size
     expect dish_rows(report.write_shelf(lineage)) == in_tree.filter(row => not row.contains("gone"))
+  }
+}
+
+fn Lab.descends(self, name: Text?, ancestor: Str) -> Bool {
+  plate = @plates.first_where(plate => plate.name == name) else return false
+  plate.name == ancestor or @descends(plate.parent, ancestor)
+}
+
+// So does this, which goes up from each dish where the program and the model go down.
+test "from a dish, the rows are the whole report's for it and its descendants, and no others" (
+  first: Step,
+  steps: List<Step>,
+  seed: u64,
+  chosen: u8,
+) {
+  for lab in [lab_of([first] + steps, seed), lab_of(large_family(seed, 4), seed)] {
+    from = lab.plates[Int(chosen) % lab.plates.size].name
+    lineage = linking.link(notation.read(lab.file_with_removals(seed)))
+    top = lineage.find_dish(from)
+    rows = dish_rows(report.write(lineage)).filter(row => lab.descends(row.cut(' ').0, from))
+    expect dish_rows(report.write(lineage, top)) == rows
+    expect dish_rows(report.write_shelf(lineage, top))
+      == rows.filter(row => not row.contains("gone"))
   }
 }
 

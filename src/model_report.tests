@@ -48,9 +48,9 @@ pub fn write(labels: Labels, from: Text? = none) -> Text {
 }
 
 // The headings and the findings are chosen by what the rows say.
-pub fn write_shelf(labels: Labels) -> Text {
+pub fn write_shelf(labels: Labels, from: Text? = none) -> Text {
   lab = lab_of(labels)
-  plates = lab.descendants(none).filter(plate => gone_on(lab.removals, plate.name) is none)
+  plates = lab.covered(from).filter(plate => gone_on(lab.removals, plate.name) is none)
   rows = plates.map(plate => "  {lab.row(plate)}{lab.watch(plate)}\n")
   var text = "", left = copy rows
   for (heading, mark) in headings {

@@ -75,7 +75,10 @@ test "a finding in an ancestor, a sibling or a cousin still flags the covered di
     """
 }
 
-fn shelf_of(file: Str) -> Text { write_shelf(linking.link(notation.read(file))) }
+fn shelf_of(file: Str, from: Str = "") -> Text {
+  lineage = linking.link(notation.read(file))
+  write_shelf(lineage, lineage.find_dish(from))
+}
 
 test "a flagged dish isn't watched, and nor is another isolation of the same batch" {
   file = """
@@ -106,6 +109,26 @@ test "a finding in a newer isolation doesn't put the older one on watch" {
   expect shelf_of(">A 2026-01-01 iso\nA>B 2026-01-02 iso\n!B 2026-01-03\n~B 2026-01-03") == """
     Not flagged
       A  2026-01-01  clean isolation
+
+    1 dish on the shelf: 0 contaminated, 0 suspect, 1 not flagged
+
+    """
+}
+
+test "the shelf has each finding that its rows name, even in a dish that isn't covered" {
+  file = """
+    >A 2026-01-01 iso
+    A>B 2026-01-02 x2
+    >Other 2026-01-02
+    !Other 2026-01-03
+    !B.1 2026-01-04 # yeast
+    """
+  expect shelf_of(file, from: "B.2") == """
+    Not flagged, but watch
+      B.2  2026-01-02  watch (finding 2 in B.1)
+
+    Finding 2 (line 5): B.1 was found contaminated on 2026-01-04
+      Note: yeast
 
     1 dish on the shelf: 0 contaminated, 0 suspect, 1 not flagged
 

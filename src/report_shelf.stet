@@ -8,8 +8,9 @@ table Heading  | title: Str {
   not_flagged  | "Not flagged"
 }
 
-pub fn write_shelf(lineage: Lineage) -> Text {
-  shelf = Shelf(lineage)
+// Covers `top` and its descendants, or every dish if there's no top.
+pub fn write_shelf(lineage: Lineage, top: DishId? = none) -> Text {
+  shelf = Shelf(lineage, top)
   var text = ""
   for heading in Heading.all { text.add(shelf.describe_group(heading)) }
   for finding in shelf.named_findings() { text.add("{shelf.report.introduce_finding(finding)}\n") }
@@ -22,8 +23,12 @@ pub fn write_shelf(lineage: Lineage) -> Text {
 pub type Shelf { report: Report, watch: Watch }
   claim @watch.is_of(@report.lineage)
 
-fn Shelf.new(lineage: Lineage) -> Shelf {
-  Shelf { report: Report(lineage, none), watch: Watch(lineage) }
+fn Shelf.new(lineage: Lineage, top: DishId?) -> Shelf {
+  Shelf { report: Report(lineage, top), watch: Watch(lineage) }
+}
+
+fn Shelf.has(self, id: DishId) -> Bool {
+  @report.covered[id] and @report.lineage.dishes[id].gone is none
 }
 
 // The findings that a dish is watched for. A flagged dish isn't watched.
@@ -56,14 +61,14 @@ fn Shelf.under(self, heading: Heading) -> List<DishId> {
   }
 
   var ids = List<DishId>()
-  for id, dish in @report.lineage.dishes {
-    if dish.gone is none and @heading_of(id) == heading { ids.push(id) }
+  for id in 0..@report.lineage.dishes.size {
+    if @has(id) and @heading_of(id) == heading { ids.push(id) }
   }
 
   ids
 }
 
-// The findings that the shelf's rows name, by number.
+// The findings that the shelf's rows name, by number. They may be in dishes that aren't covered.
 fn Shelf.named_findings(self) -> List<FindingId> {
   claim result.is_sorted()
   claim every finding: FindingId {
@@ -71,12 +76,12 @@ fn Shelf.named_findings(self) -> List<FindingId> {
   }
 
   var named = Set<FindingId>()
-  for id, dish in @report.lineage.dishes {
+  for id in 0..@report.lineage.dishes.size {
     invariant every finding: FindingId {
       named.has(finding) == any done in 0..id { @report.names(done, finding) }
     }
 
-    if dish.gone is not none { continue }
+    if not @has(id) { continue }
     named.extend(@report.suspicion.flags[id])
     named.extend(@watched_for(id))
   }

@@ -57,4 +57,5 @@ The rest are the builder's choices:
 - `~B` doesn't stand for the whole of a batch B. It's a missing dish, as `!B` is.
 - The argument after `--from` is always the name, since a dish's name can begin with `-`. If the
   option is given twice, the last one counts.
-- In `no dish is named`, a character that a terminal would act on is escaped.
+- `no dish is named` escapes a name's control characters, other than tabs, line breaks and color
+  codes, and any bytes that aren't UTF-8.

@@ -1,9 +1,9 @@
-// lineage [--shelf] [FILE]
+// lineage [--shelf] [--from DISH] [FILE]
 //
 // This is the only module that reads or prints anything.
 import cli
 import io
-import ./lineage { Lineage }
+import ./lineage { DishId, Lineage }
 import ./linking
 import ./notation { Problem }
 import ./report
@@ -11,13 +11,23 @@ import ./report
 // Prints the family tree of a file of culture labels, or of standard input if no file is named.
 data Options {
   file: cli.File?,
-  shelf: Bool,  // list the dishes that aren't gone, by their flags, instead of the tree
+  shelf: Bool,         // list the dishes that aren't gone, by their flags, instead of the tree
+  from: cli.AnyText?,  // report on just this dish, such as B.2, and its descendants
 }
 
-Options is cli.Cli { file as "FILE" }
+Options is cli.Cli { file as "FILE", from as "--from DISH" }
 
-fn Options.write_report(self, lineage: Lineage) -> Text {
-  if @shelf { report.write_shelf(lineage) } else { report.write(lineage) }
+type UnknownDish { name: Text }
+
+// The dish that the report begins with, if one was asked for.
+fn Options.find_top(self, lineage: Lineage) -> DishId? {
+  name = (try @from).text()
+  top = lineage.find_dish(name) else fail UnknownDish { name }
+  top
+}
+
+fn Options.write_report(self, lineage: Lineage, top: DishId?) -> Text {
+  if @shelf { report.write_shelf(lineage, top) } else { report.write(lineage, top) }
 }
 
 fn describe_problem(source: Str, problem: Problem) -> Text {
@@ -78,7 +88,12 @@ fn main() -> u8 {
     return report_problems(source, refused.problems)
   }
 
-  io.with_stdout(add => add(options.write_report(lineage))) catch e {
+  top = options.find_top(lineage) catch unknown {
+    io.print_error("lineage: no dish is named {unknown.name}")
+    return 2
+  }
+
+  io.with_stdout(add => add(options.write_report(lineage, top))) catch e {
     return io.report(3, "lineage: the output is incomplete: {e}")
   }
 

@@ -63,6 +63,7 @@ test "a file that can't be read, or a wrong option, exits with 2" with scenarios
     expect run_command("x")
       == CommandResult { exit_code: 2, stderr: "lineage: \"x\": no such file or folder\n" }
     expect run_command("--repair").exit_code == 2
+    expect run_command("--from").exit_code == 2
   })
 }
 
@@ -227,4 +228,172 @@ test "so is the isolation itself, and only the findings that rows name are print
 test "an empty shelf has only its totals" with scenarios {
   labels = each("", ">A 2026-01-04 x12\n~A.1-12 2026-01-04\n!A.7 2026-01-09\n")
   expect_shelf(labels, "0 dishes on the shelf: 0 contaminated, 0 suspect, 0 not flagged\n")
+}
+
+const one_strain = """
+  >OY 2026-01-04
+  OY>A 2026-01-20 x2
+  A.2>B 2026-02-01 iso
+  B>C 2026-02-14 x2
+  C.1>D 2026-03-01 x2
+  D.2>E 2026-03-12 iso
+  D.2>F 2026-03-12
+  !D.1 2026-03-09  # green mold at the rim
+
+  """
+
+const two_strains = """
+  >LM 2026-01-02
+  LM>M 2026-01-16 x2
+  !M.2 2026-01-22  # yeast
+  >OY 2026-01-04
+  OY>A 2026-01-20 x2
+  A.2>B 2026-02-01 iso
+  B>C 2026-02-14 x2
+  C.1>D 2026-03-01 x2
+  D.2>E 2026-03-12 iso
+  D.2>F 2026-03-12
+  !D.1 2026-03-09  # green mold at the rim
+  ~C.1 2026-03-01
+  ~D.1-2 2026-03-12
+  ~B 2026-03-20
+
+  """
+
+fn expect_printed(arguments: Str, labels: Str, stdout: Str) {
+  with_labels(labels, () => {
+    expect run_command(arguments, input: labels) == CommandResult { stdout }
+    expect run_command("{arguments} labels.txt") == CommandResult { stdout }
+  })
+}
+
+test "--from covers a dish, even a gone one, and all of its descendants" with scenarios {
+  expect_printed("--from B", two_strains, """
+    B  2026-02-01  clean isolation  gone 2026-03-20
+    ├─ C.1  2026-02-14  gone 2026-03-01  SUSPECT (finding 2 in D.1)
+    │  ├─ D.1  2026-03-01  gone 2026-03-12  CONTAMINATED (finding 2)
+    │  └─ D.2  2026-03-01  gone 2026-03-12  SUSPECT (finding 2 in D.1)
+    │     ├─ E  2026-03-12  clean isolation
+    │     └─ F  2026-03-12  SUSPECT (finding 2 in D.1)
+    └─ C.2  2026-02-14
+
+    Finding 2 (line 11): D.1 was found contaminated on 2026-03-09
+      Note: green mold at the rim
+      Reaches back to: C.1, made from the clean isolation B
+      Suspect: C.1, D.2, F
+      Stops at clean isolations: E
+
+    7 dishes: 1 contaminated, 3 suspect, 3 not flagged
+
+    """)
+}
+
+test "a finding's section is whole, even where it names dishes that are left out" with scenarios {
+  expect_printed("--from D.1", one_strain, """
+    D.1  2026-03-01  CONTAMINATED (finding 1)
+
+    Finding 1 (line 8): D.1 was found contaminated on 2026-03-09
+      Note: green mold at the rim
+      Reaches back to: C.1, made from the clean isolation B
+      Suspect: C.1, D.2, F
+      Stops at clean isolations: E
+
+    1 dish: 1 contaminated, 0 suspect, 0 not flagged
+
+    """)
+}
+
+test "a section's ten generations are counted from the chosen dish" with scenarios {
+  var labels = ">G0 2026-01-01\n"
+  for n in 1..=13 { labels.add("G{n - 1}>G{n} 2026-01-{(n + 1).zero_pad(2)}\n") }
+
+  expect_printed("--from G2", labels, """
+    G2  2026-01-03
+    └─ G3  2026-01-04
+       └─ G4  2026-01-05
+          └─ G5  2026-01-06
+             └─ G6  2026-01-07
+                └─ G7  2026-01-08
+                   └─ G8  2026-01-09
+                      └─ G9  2026-01-10
+                         └─ G10  2026-01-11
+                            └─ G11  2026-01-12
+                               └─ G12  2026-01-13
+                                  └─ (continued below)
+
+    G12, continued
+    └─ G13  2026-01-14
+
+    12 dishes: 0 contaminated, 0 suspect, 12 not flagged
+
+    """)
+}
+
+test "--from and --shelf go together, in either order" with scenarios {
+  expect_printed(each("--from OY --shelf", "--shelf --from OY"), two_strains, """
+    Suspect
+      F  2026-03-12  SUSPECT (finding 2 in D.1)
+
+    Not flagged, but watch
+      C.2  2026-02-14  watch (finding 2 in D.1)
+
+    Not flagged
+      OY  2026-01-04
+      A.1  2026-01-20
+      A.2  2026-01-20
+      E  2026-03-12  clean isolation
+
+    Finding 2 (line 11): D.1 was found contaminated on 2026-03-09
+      Note: green mold at the rim
+
+    6 dishes on the shelf: 0 contaminated, 1 suspect, 5 not flagged
+
+    """)
+}
+
+test "the shelf from a gone dish has its descendants that are left" with scenarios {
+  labels = """
+    >LM 2026-01-02
+    LM>M 2026-01-16 x2
+    M.1>N 2026-02-01 x3
+    ~M.1 2026-02-01
+    ~N.2 2026-02-20
+
+    """
+  expect_printed("--shelf --from M.1", labels, """
+    Not flagged
+      N.1  2026-02-01
+      N.3  2026-02-01
+
+    2 dishes on the shelf: 0 contaminated, 0 suspect, 2 not flagged
+
+    """)
+}
+
+test "a dish whose name looks like an option can be chosen" with scenarios {
+  name = each("-A", "-h", "--", "--shelf")
+  stdout = "{name}  2026-01-05\n\n1 dish: 0 contaminated, 0 suspect, 1 not flagged\n"
+  expect_printed("--from {name}", ">A 2026-01-04\nA>{name} 2026-01-05\n", stdout)
+}
+
+test "a name that isn't just as the tree prints it exits with 2" with scenarios {
+  name = each("C", "C.1-2", "C.1-1", "C.01", "C.3", "B.1", "b", "O", " B", "B and C", "", "Ö")
+  refused = CommandResult { exit_code: 2, stderr: "lineage: no dish is named {name}\n" }
+  with_labels("", () => {
+    expect run_command("--from '{name}'", input: one_strain) == refused
+    expect run_command("--from '{name}' --shelf", input: one_strain) == refused
+    expect run_command("--from '{name}'") == refused
+  })
+}
+
+test "a mistake anywhere in the file is refused before the name is looked up" with scenarios {
+  stderr = """
+    <stdin>:2:1: missing parent: no valid label makes a dish named Q
+    lineage: 1 problem, so no tree was printed
+
+    """
+  with_labels("", () => {
+    expect run_command("--from {each("Z", "A")}", input: ">A 2026-01-04\nQ>B 2026-01-20\n")
+      == CommandResult { exit_code: 1, stderr }
+  })
 }

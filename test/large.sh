@@ -18,6 +18,13 @@ test "$(tail -n 1 shelf)" = "100,000 dishes on the shelf: $totals"
 test "$(grep watch shelf | tail -n +2)" \
   = '  D50000  2026-01-01  clean isolation  watch (finding 1 in D199999)'
 
+"$PROGRAM" --from D40000 deep > part
+test "$(head -n 1 part)" = 'D40000  2026-01-01'
+test "$(tail -n 1 part)" = '160,000 dishes: 1 contaminated, 149,998 suspect, 10,001 not flagged'
+test "$(grep -c '  2026-01-01' part)" = 160000
+"$PROGRAM" --from D100001 --shelf halved > part
+test "$(tail -n 1 part)" = '49,999 dishes on the shelf: 0 contaminated, 49,999 suspect, 0 not flagged'
+
 # A pipe hands the file over in pieces, and the finding is in the last of them.
 cat deep | "$PROGRAM" > piped
 cmp out piped

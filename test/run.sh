@@ -26,6 +26,10 @@ expect_exit 0 "$PROGRAM" < labels
 expect_text out '└─ B  2026-01-05  CONTAMINATED (finding 1)'
 expect_exit 0 "$PROGRAM" --shelf labels
 expect_text out '2 dishes on the shelf: 1 contaminated, 1 suspect, 0 not flagged'
+expect_exit 0 "$PROGRAM" --from B labels
+expect_text out '1 dish: 1 contaminated, 0 suspect, 0 not flagged'
+expect_exit 2 "$PROGRAM" --from C labels
+expect_text err 'lineage: no dish is named C'
 
 if [ -w /dev/full ]; then
   expect_exit 3 sh -c '"$PROGRAM" --shelf labels > /dev/full'
@@ -44,3 +48,5 @@ expect_exit 0 "$PROGRAM" --help
 expect_text out usage
 expect_text out "--shelf"
 expect_text out "list the dishes that aren't gone"
+expect_text out "--from DISH"
+expect_text out "and its descendants"

@@ -36,11 +36,31 @@ pub fn Lineage.children(self) -> List<List<DishId>> {
 
 // The name has to be just as the tree prints it.
 pub fn Lineage.find_dish(self, name: Str) -> DishId? {
+  claim (result is not none) == any dish in @dishes { dish.name == name }
+  claim if result is some(id) { id < @dishes.size and @dishes[id].name == name }
+
   @dishes.find_where(dish => dish.name == name)
 }
 
-// For each dish, whether it's `top` or descends from it. With no top, every dish is covered.
+// Plain ancestry, in which a dish counts as its own descendant.
+pub spec fn descends(dishes: [Dish], id: Int, ancestor: Int) -> Bool {
+  decreases max(id, 0)
+
+  if id == ancestor { return true }
+  dish = dishes.get(id) else return false
+  dish.parent is some(parent) and parent < id and descends(dishes, parent, ancestor)
+}
+
+// A report covers `top` and its descendants, or every dish if there's no top.
+pub spec fn Lineage.is_covered(self, top: DishId?, id: Int) -> Bool {
+  0 <= id < @dishes.size and (top is not some(ancestor) or descends(@dishes, id, ancestor))
+}
+
+// For each dish, whether it's covered. One pass is enough, because parents come first.
 pub fn Lineage.covered_from(self, top: DishId?) -> List<Bool> {
+  claim result.size == @dishes.size
+  claim every id, is_covered in result { is_covered == @is_covered(top, id) }
+
   var covered = List<Bool>()
   for id, dish in @dishes {
     covered.push(top is none or top == id or (dish.parent is some(parent) and covered[parent]))

@@ -19,8 +19,15 @@ Options is cli.Cli { file as "FILE", from as "--from DISH" }
 
 type UnknownDish { name: Text }
 
+spec fn Options.named_dish(self, lineage: Lineage) -> DishId? {
+  if @from is some(name) { lineage.find_dish(name.text()) } else { none }
+}
+
 // The dish that the report begins with, if one was asked for.
 fn Options.find_top(self, lineage: Lineage) -> DishId? {
+  claim fails == (@from is some(name) and lineage.find_dish(name.text()) is none)
+  claim if succeeds { result == @named_dish(lineage) }
+
   name = (try @from).text()
   top = lineage.find_dish(name) else fail UnknownDish { name }
   top
@@ -55,12 +62,13 @@ fn main() -> u8 {
   claim every cli.read<Options> returned chosen {
     every io.Reader.read_all returned input {
       if result == 0 {
-        io.printed()
-          == if chosen.shelf {
-            report.write_shelf(linking.link(notation.read(input)))
-          } else {
-            report.write(linking.link(notation.read(input)))
-          }
+        linking.link(notation.read(input)) returns linked
+          and io.printed()
+            == if chosen.shelf {
+              report.write_shelf(linked, chosen.named_dish(linked))
+            } else {
+              report.write(linked, chosen.named_dish(linked))
+            }
       }
     }
   }
@@ -73,9 +81,17 @@ fn main() -> u8 {
     any io.Reader.read_all returned input { labels == notation.read(input) }
   }
 
-  // A good file is never turned away, unless its report can't be written.
-  claim every io.Reader.read_all returned _ {
-    result == if linking.link failed _ { 1 } else if io.with_stdout failed _ { 3 } else { 0 }
+  // A good file is never turned away, unless it lacks the dish that was asked for, or its report
+  // can't be written.
+  claim after io.Reader.read_all returned _ { linking.link called }
+  claim every cli.read<Options> returned chosen {
+    every linking.link returned linked {
+      if chosen.from is not none and chosen.named_dish(linked) is none {
+        result == 2 and io.printed() == ""
+      } else {
+        result == if io.with_stdout failed _ { 3 } else { 0 }
+      }
+    }
   }
 
   options = cli.read<Options>("lineage") catch e { return cli.report(e) }

@@ -25,20 +25,26 @@ pub fn write(lineage: Lineage, top: DishId? = none) -> Text {
 
 // Suspicion comes from the whole lineage, since a finding in a dish that isn't covered can still
 // reach one that is.
-type Report { lineage: read Lineage, suspicion: Suspicion, covered: List<Bool> }
+type Report { lineage: read Lineage, suspicion: Suspicion, top: DishId?, covered: List<Bool> }
   claim @suspicion == suspicion.assess(@lineage)
   claim @suspicion.flags.size == @lineage.dishes.size
   claim every id, finding in @lineage.findings { @suspicion.flags[finding.dish].has(id) }
+  claim @covered.size == @lineage.dishes.size
+  claim every id, is_covered in @covered { is_covered == @lineage.is_covered(@top, id) }
 
 fn Report.new(lineage: Lineage, top: DishId?) -> Report {
+  claim result.top == top
+
   assessed = suspicion.assess(lineage)
   prove every id, finding in lineage.findings { assessed.flags[finding.dish].has(id) }
 
-  Report { lineage, suspicion: assessed, covered: lineage.covered_from(top) }
+  Report { lineage, suspicion: assessed, top, covered: lineage.covered_from(top) }
 }
 
 // A dish that's both contaminated and suspect counts as contaminated.
 type Totals { contaminated: Int = 0, suspect: Int = 0, not_flagged: Int = 0 }
+
+spec fn Report.covers(self, id: Int) -> Bool { @lineage.is_covered(@top, id) }
 
 spec fn Report.flags_of(self, id: Int) -> [FindingId] {
   if 0 <= id < @suspicion.flags.size { @suspicion.flags[id] } else { [] }
@@ -81,6 +87,9 @@ fn Report.describe_dish(self, id: DishId) -> Text {
 
 // The findings in the covered dishes, by number.
 fn Report.covered_findings(self) -> List<FindingId> {
+  claim result
+    == range_list(0, @lineage.findings.size).filter(id => @covers(@lineage.findings[id].dish))
+
   var ids = List<FindingId>()
   for id, finding in @lineage.findings {
     if @covered[finding.dish] { ids.push(id) }
@@ -180,16 +189,22 @@ fn Report.list_names(self, heading: Str, ids: [DishId]) -> Text {
 
 fn Report.totals(self) -> Totals {
   spec ids = range_list(0, @lineage.dishes.size)
-  claim result.contaminated == ids.count(id => @is_contaminated(id))
-  claim result.suspect == ids.count(id => @flags_of(id).size > 0 and not @is_contaminated(id))
-  claim result.not_flagged == ids.count(id => @flags_of(id).size == 0)
-  claim result.contaminated + result.suspect + result.not_flagged == @lineage.dishes.size
+  claim result.contaminated == ids.count(id => @covers(id) and @is_contaminated(id))
+  claim result.suspect
+    == ids.count(id => @covers(id) and @flags_of(id).size > 0 and not @is_contaminated(id))
+  claim result.not_flagged == ids.count(id => @covers(id) and @flags_of(id).size == 0)
+  claim result.contaminated + result.suspect + result.not_flagged == ids.count(id => @covers(id))
+  claim if @top is none {
+    result.contaminated + result.suspect + result.not_flagged == @lineage.dishes.size
+  }
 
   var totals = Totals {}
   for id, flags in @suspicion.flags {
-    invariant totals.suspect
-      == ids[..id].count(done => @flags_of(done).size > 0 and not @is_contaminated(done))
-    invariant totals.not_flagged == ids[..id].count(done => @flags_of(done).size == 0)
+    invariant totals.suspect == ids[..id].count(
+      done => @covers(done) and @flags_of(done).size > 0 and not @is_contaminated(done)
+    )
+    invariant totals.not_flagged
+      == ids[..id].count(done => @covers(done) and @flags_of(done).size == 0)
 
     if not @covered[id] { continue }
     if flags.is_empty() {

@@ -24,6 +24,8 @@ pub type Shelf { report: Report, watch: Watch }
   claim @watch.is_of(@report.lineage)
 
 fn Shelf.new(lineage: Lineage, top: DishId?) -> Shelf {
+  claim result.report.top == top
+
   Shelf { report: Report(lineage, top), watch: Watch(lineage) }
 }
 

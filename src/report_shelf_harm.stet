@@ -2,7 +2,8 @@
 // the rule's words, so they would catch a mistake that the rule and the code share.
 part of report
 
-// No dish is overlooked or listed twice, and nobody looks for one that's gone.
+// No dish is overlooked or listed twice, and nobody looks for one that's gone or wasn't asked
+// about.
 pub proof fn each_dish_that_is_left_is_listed_once(shelf: Shelf, id: DishId) {
   require id < shelf.report.lineage.dishes.size
   claim if shelf.under(:contaminated) returns contaminated
@@ -10,7 +11,11 @@ pub proof fn each_dish_that_is_left_is_listed_once(shelf: Shelf, id: DishId) {
       and shelf.under(:watched) returns watched
       and shelf.under(:not_flagged) returns others {
     (contaminated + suspect + watched + others).count_of(id)
-      == if shelf.report.lineage.dishes[id].gone is none { 1 } else { 0 }
+      == if shelf.report.covers(id) and shelf.report.lineage.dishes[id].gone is none {
+        1
+      } else {
+        0
+      }
   }
 }
 

@@ -2,7 +2,7 @@
 part of report
 
 spec fn Report.is_on_shelf(self, id: Int) -> Bool {
-  @lineage.dishes.get(id) is some(dish) and dish.gone is none
+  @covers(id) and @lineage.dishes.get(id) is some(dish) and dish.gone is none
 }
 
 spec fn Report.is_watched_for(self, id: Int, finding: Int) -> Bool {

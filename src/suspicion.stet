@@ -1,7 +1,7 @@
 // Decides which dishes each finding puts under suspicion.
 part suspicion_rule, suspicion_harm
 
-import ./lineage { Dish, DishId, FindingId, Lineage, parents_come_first }
+import ./lineage { Dish, DishId, FindingId, Lineage, descends, parents_come_first }
 
 pub data Suspicion {
   origins: List<DishId>,         // For each finding, the oldest dish that it reaches back to.

@@ -64,15 +64,6 @@ pub proof fn no_flag_crosses_a_barrier(
 
 spec fn is_barrier(dish: Dish) -> Bool { dish.is_isolation or dish.parent is none }
 
-// Plain ancestry, in which a dish counts as its own descendant.
-spec fn descends(dishes: [Dish], id: Int, ancestor: Int) -> Bool {
-  decreases max(id, 0)
-
-  if id == ancestor { return true }
-  dish = dishes.get(id) else return false
-  dish.parent is some(parent) and parent < id and descends(dishes, parent, ancestor)
-}
-
 proof fn forward_keeps_its_side(dishes: [Dish], barrier: DishId, from: Int, id: Int) {
   require barrier < dishes.size, is_barrier(dishes[barrier])
   decreases max(id, 0)

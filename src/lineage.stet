@@ -24,11 +24,29 @@ pub fn parents_come_first(dishes: [Dish]) -> Bool {
   every id, dish in dishes { dish.parent is not some(parent) or parent < id }
 }
 
+pub spec fn Lineage.parent_of(self, id: Int) -> Int? { @dishes.get(id)?.parent }
+
+pub spec fn Lineage.are_children(self, children: [List<DishId>]) -> Bool {
+  children.size == @dishes.size and every parent, listed in children {
+    every id: DishId {
+      listed.count_of(id) == if @parent_of(id) == parent { 1 } else { 0 }
+    }
+  }
+}
+
 // The children of each dish, by its id.
 pub fn Lineage.children(self) -> List<List<DishId>> {
+  claim @are_children(result)
+
   var children = List.filled(@dishes.size, List<DishId>())
-  for id, dish in @dishes {
-    if dish.parent is some(parent) { children[parent].push(id) }
+  for next, dish in @dishes {
+    invariant every parent, listed in children {
+      every id: DishId {
+        listed.count_of(id) == if id < next and @parent_of(id) == parent { 1 } else { 0 }
+      }
+    }
+
+    if dish.parent is some(parent) { children[parent].push(next) }
   }
 
   children
@@ -45,6 +63,7 @@ pub fn Lineage.find_dish(self, name: Str) -> DishId? {
 // Plain ancestry, in which a dish counts as its own descendant.
 pub spec fn descends(dishes: [Dish], id: Int, ancestor: Int) -> Bool {
   decreases max(id, 0)
+  claim if result { ancestor <= id }
 
   if id == ancestor { return true }
   dish = dishes.get(id) else return false

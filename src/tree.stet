@@ -1,4 +1,6 @@
 // Draws a lineage as a family tree.
+part tree_lemmas
+
 import ./lineage { DishId, Lineage }
 
 // A deeper branch is continued in a section of its own, so that a culture that has been transferred
@@ -9,37 +11,80 @@ const generations_per_section = 10
 type Row { id: DishId, indent: Text, is_last_child: Bool, depth: Int }
 
 type Drawing {
+  lineage: read Lineage,
   children: List<List<DishId>>,
   rows: List<Row> = [],  // This is a stack.
   to_continue: Deque<DishId> = Deque(),
   text: Text = "",
+  drawn: ProofOnly<List<DishId>> = proof_only([]),  // The dish of each row in the text.
 }
+  claim @lineage.are_children(@children)
 
 // Draws one row for `top` and for each of its descendants, or for every dish if there's no top.
 // An empty line follows each section.
 pub fn draw(lineage: Lineage, top: DishId?, describe: fn(DishId) -> Text) -> Text {
-  var drawing = Drawing { children: lineage.children() }
-  for id, dish in lineage.dishes {
-    is_at_margin = if top is none { dish.parent is none } else { top == id }
-    if is_at_margin { drawing.add_family(lineage, id, describe) }
-  }
-
-  drawing.text
+  Drawing(lineage, top, describe).text
 }
 
-fn Drawing.add_family(edit self, lineage: Lineage, top: DishId, describe: fn(DishId) -> Text) {
-  @add_section(describe(top), top, describe)
+fn Drawing.new(lineage: Lineage, top: DishId?, describe: fn(DishId) -> Text) -> Drawing {
+  claim every id: DishId {
+    result.drawn.count_of(id) == if lineage.is_covered(top, id) { 1 } else { 0 }
+  }
+
+  var drawing = Drawing { lineage, children: lineage.children() }
+  for next in 0..lineage.dishes.size {
+    invariant drawing.lineage == lineage
+      and drawing.rows.is_empty()
+      and drawing.to_continue.is_empty()
+    invariant every id: DishId {
+      drawing.surplus(id) == one_if(id < next and is_at_margin(lineage, top, id))
+    }
+
+    if is_at_margin(lineage, top, next) { drawing.add_family(next, describe) }
+  }
+
+  prove every id: DishId {
+    drawing.drawn.count_of(id) == one_if(lineage.is_covered(top, id))
+  } by {
+    only_the_covered_are_drawn(drawing, top, id)
+  }
+
+  drawing
+}
+
+fn is_at_margin(lineage: Lineage, top: DishId?, id: DishId) -> Bool {
+  if top is none { lineage.dishes[id].parent is none } else { top == id }
+}
+
+fn Drawing.add_family(edit self, top: DishId, describe: fn(DishId) -> Text) {
+  claim @lineage == old @lineage and @rows.is_empty() and @to_continue.is_empty()
+  claim every id: DishId { @surplus(id) == (old self).surplus(id) + one_if(id == top) }
+
+  @add_row("", "", top, describe)
+  @add_descendants(top, describe)
   while @to_continue.pop_front() is some(next) {
-    @add_section("{lineage.dishes[next].name}, continued", next, describe)
+    invariant every id: DishId { @surplus(id) == (old self).surplus(id) + one_if(id == top) }
+
+    @text.add("{@lineage.dishes[next].name}, continued\n")
+    @add_descendants(next, describe)
   }
 }
 
-fn Drawing.add_section(edit self, heading: Str, top: DishId, describe: fn(DishId) -> Text) {
-  @text.add("{heading}\n")
+// Draws the rest of a section, below its heading.
+fn Drawing.add_descendants(edit self, top: DishId, describe: fn(DishId) -> Text) {
+  claim @lineage == old @lineage and @rows.is_empty()
+  claim every id: DishId {
+    @surplus(id) == (old self).surplus(id) + one_if(@lineage.parent_of(id) == top)
+  }
+
   @push_children(top, "", 1)
   while @rows.pop() is some(row) {
+    invariant every id: DishId {
+      @surplus(id) == (old self).surplus(id) + one_if(@lineage.parent_of(id) == top)
+    }
+
     (branch, below) = if row.is_last_child { ("└─ ", "   ") } else { ("├─ ", "│  ") }
-    @text.add("{row.indent}{branch}{describe(row.id)}\n")
+    @add_row(row.indent, branch, row.id, describe)
     if row.depth < generations_per_section {
       @push_children(row.id, "{row.indent}{below}", row.depth + 1)
     } else if not @children[row.id].is_empty() {
@@ -51,9 +96,25 @@ fn Drawing.add_section(edit self, heading: Str, top: DishId, describe: fn(DishId
   @text.add("\n")
 }
 
+fn Drawing.add_row(edit self, indent: Str, branch: Str, id: DishId, describe: fn(DishId) -> Text) {
+  @text.add("{indent}{branch}{describe(id)}\n")
+  @drawn = proof_only(@drawn + [id])
+}
+
 fn Drawing.push_children(edit self, parent: DishId, indent: Str, depth: Int) {
+  claim identical(self, Drawing { ..old self, rows: @rows })
+  claim every id: DishId {
+    @rows.count(row => row.id == id)
+      == (old @rows).count(row => row.id == id) + one_if(@lineage.parent_of(id) == parent)
+  }
+
   children = @children[parent]
-  for at, id in reverse children {
-    @rows.push(Row { id, indent, is_last_child: at == children.size - 1, depth })
+  for at, child in reverse children {
+    invariant every id: DishId {
+      @rows.count(row => row.id == id)
+        == (old @rows).count(row => row.id == id) + children[at..].count_of(id)
+    }
+
+    @rows.push(Row { id: child, indent, is_last_child: at == children.size - 1, depth })
   }
 }

@@ -1,5 +1,5 @@
 // Words what the command prints for a file that has no mistakes.
-part report_shelf, report_shelf_rule, report_shelf_harm
+part report_shelf, report_shelf_rule, report_shelf_harm, report_from_harm
 
 import unicode/wrapping
 import ./lineage { Dish, DishId, FindingId, Lineage }

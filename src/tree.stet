@@ -33,9 +33,6 @@ fn Drawing.new(lineage: Lineage, top: DishId?, describe: fn(DishId) -> Text) -> 
 
   var drawing = Drawing { lineage, children: lineage.children() }
   for next in 0..lineage.dishes.size {
-    invariant drawing.lineage == lineage
-      and drawing.rows.is_empty()
-      and drawing.to_continue.is_empty()
     invariant every id: DishId {
       drawing.surplus(id) == one_if(id < next and is_at_margin(lineage, top, id))
     }

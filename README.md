@@ -2,7 +2,7 @@
 
 Reads a file of culture transfer labels, prints the family tree, and shows which dishes each
 contamination finding puts under suspicion. With `--shelf`, it lists the dishes that are left
-instead.
+instead. With `--from DISH`, either report covers just that dish and its descendants.
 
     stet build
     tmp/main examples/oyster.txt    # With no file, it reads standard input.
@@ -51,7 +51,8 @@ gone stays in the tree, and its row has `gone` and the date before any flags:
 
 Findings aren't grouped: each dish lists every finding that reaches it. So output and memory grow
 with dishes times findings. In one family with no isolations, 2,000 dishes and 200 findings print
-12 MB, and 20,000 dishes and 2,000 findings print 1.3 GB and need 2 GB of memory.
+12 MB, and 20,000 dishes and 2,000 findings print 1.3 GB and need 2 GB of memory. `--from` prints
+less, but still works out the flags of the whole file.
 
 ## The notation
 
@@ -138,6 +139,33 @@ gone or not, and its row ends with all such findings. So when five of an isolati
 are contaminated, the sixth is watched, and so is the isolation. This isn't a flag: the tree doesn't
 show it, and the totals count a watched dish as not flagged.
 
+## One dish and its descendants
+
+`--from DISH` reports on that dish and all of its descendants, past clean isolations too. These are
+the *covered* dishes. `tmp/main --from D.2 examples/oyster.txt` prints:
+
+```
+D.2  2026-03-01  SUSPECT (finding 1 in D.1)
+├─ E  2026-03-12  clean isolation
+└─ F  2026-03-12  SUSPECT (finding 1 in D.1)
+
+3 dishes: 0 contaminated, 2 suspect, 1 not flagged
+```
+
+The dish's row is at the margin, and a section's ten generations are counted from there. The
+findings in the covered dishes follow, each with its number and line in the whole file, and with its
+whole section, even where that names a dish that's left out. The totals count the covered dishes.
+
+Flags still come from the whole file. So a row can name a finding in a dish that's left out, as
+those above do, and then that finding has no section.
+
+With `--shelf` too, in either order, the shelf has the covered dishes that aren't gone. Under it are
+all the findings that its rows name, whichever dish they're in.
+
+The dish may be gone. Its name has to be just as the tree prints it, so a batch's name or a range
+isn't a dish. Any other name gives `lineage: no dish is named B` on standard error, and exit code 2.
+A file with a mistake anywhere is refused first.
+
 ## Mistakes
 
 Each of these is reported with a line and a column, and once for a label, even if it has a range:
@@ -158,9 +186,9 @@ look safe.
     lineage: 1 problem, so no tree was printed
 
 The exit code is 0 if the report was printed, with or without findings, 1 for mistakes in the
-labels, 2 for a wrong argument or a file that can't be read, and 3 if the report couldn't be
-written. But if the reader of a pipe leaves early, as with `| head`, the command stops quietly with
-141.
+labels, 2 for a wrong argument, a `--from` that names no dish or a file that can't be read, and 3 if
+the report couldn't be written. But if the reader of a pipe leaves early, as with `| head`, the
+command stops quietly with 141.
 
 ## What's proved, and what's tested
 
@@ -192,12 +220,22 @@ written. But if the reader of a pipe leaves early, as with `| head`, the command
 - The dish that's chosen for a finding's "Reaches back to" is the one where the rule stops going
   back. Those for "Suspect" are exactly the other dishes that it flags, and those for "Stops at
   clean isolations" are exactly the isolations made from a dish that it flags.
-- The totals count each dish once, as contaminated, suspect or not flagged.
+- The totals count each covered dish once, as contaminated, suspect or not flagged, and no other.
+
+**Proved,** of what a report covers, for any tree and any findings:
+
+- With `--from`, that dish and its descendants are covered, and no other dish is. Without it, every
+  dish is.
+- The drawing of the tree adds one row for each covered dish, and none for any other. What a row
+  says and where it stands are only tested.
+- The findings that are chosen to follow the tree are exactly those in the covered dishes, in order
+  of number.
+- `--from` changes no dish's flags, what it's watched for, or its heading on the shelf.
 
 **Proved,** of the shelf that's worked out for any tree and any findings:
 
-- Each dish that isn't gone is in one group, once, and no gone dish is in any. Its group is the
-  first that fits, and each group keeps the order of the tree's list of dishes.
+- Each covered dish that isn't gone is in one group, once, and no other dish is in any. Its group is
+  the first that fits, and each group keeps the order of the tree's list of dishes.
 - A dish is under `Contaminated` or `Suspect` only if it's flagged, and under the other two headings
   only if it isn't.
 - A dish is watched for exactly the findings that share its last isolation, unless it's flagged.
@@ -213,10 +251,13 @@ That the printed rows are those groups', with the tree's flags, is only tested.
 
 - If the labels are refused, it exits with 1 and prints nothing on standard output. It sends a line
   to standard error for each problem that was listed.
-- If they're accepted, it exits with 0, unless writing the output fails.
+- If they're accepted, but no dish has just the name that `--from` gives, it exits with 2 and prints
+  nothing on standard output. Its message is only tested.
+- If they're accepted otherwise, it exits with 0, unless writing the output fails.
 - If its arguments ask for a report and it exits with 0, it has read its input to the end. It has
   printed all of the text that it made of that input, and nothing else: the shelf with `--shelf`,
-  and otherwise the tree. That the input is the file that was named is only tested.
+  and otherwise the tree, from the dish that `--from` names, if any. That the input is the file that
+  was named is only tested.
 
 The proofs don't rule out a crash, or running out of memory or time.
 
@@ -226,7 +267,9 @@ in it. No label makes a name that has a dot.
 **Only tested:** what each label is read as, the order of siblings, of mistakes and of a row's
 findings, that no flag or list names anything twice, and all that turns the tree, the shelf, the
 flags, the lists, the totals and the mistakes into text. So is that a file with no `~` label prints
-the tree that it always did. The tests have a slow model, in src/model_*.tests, with its own reader,
-list of mistakes and reports. On generated and damaged files, the program has to give the model's
-tree and shelf byte for byte, or else just the model's mistakes, by kind, line and column. The rest
-of each message has only fixed examples. The built program is run on files of 200,000 dishes.
+the tree that it always did, and that reports without `--from` are as they were before it. The tests
+have a slow model, in src/model_*.tests, with its own reader, list of mistakes and reports. On
+generated and damaged files, the program has to give the model's tree and shelf byte for byte, or
+else just the model's mistakes, by kind, line and column. Generated families are also tried from
+one of their dishes. The rest of each message has only fixed examples. The built program is
+run on files of 200,000 dishes.

@@ -270,6 +270,6 @@ flags, the lists, the totals and the mistakes into text. So is that a file with 
 the tree that it always did, and that reports without `--from` are as they were before it. The tests
 have a slow model, in src/model_*.tests, with its own reader, list of mistakes and reports. On
 generated and damaged files, the program has to give the model's tree and shelf byte for byte, or
-else just the model's mistakes, by kind, line and column. Generated families are also tried from
-one of their dishes. The rest of each message has only fixed examples. The built program is
-run on files of 200,000 dishes.
+else just the model's mistakes, by kind, line and column. Generated families are also tried from one
+of their dishes. The rest of each message has only fixed examples. The built program is run on files
+of 200,000 dishes.

@@ -23,7 +23,8 @@ test "$(head -n 1 part)" = 'D40000  2026-01-01'
 test "$(tail -n 1 part)" = '160,000 dishes: 1 contaminated, 149,998 suspect, 10,001 not flagged'
 test "$(grep -c '  2026-01-01' part)" = 160000
 "$PROGRAM" --from D100001 --shelf halved > part
-test "$(tail -n 1 part)" = '49,999 dishes on the shelf: 0 contaminated, 49,999 suspect, 0 not flagged'
+totals='0 contaminated, 49,999 suspect, 0 not flagged'
+test "$(tail -n 1 part)" = "49,999 dishes on the shelf: $totals"
 
 # A pipe hands the file over in pieces, and the finding is in the last of them.
 cat deep | "$PROGRAM" > piped

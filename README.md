@@ -192,84 +192,86 @@ command stops quietly with 141.
 
 ## What's proved, and what's tested
 
-**Proved,** of the reading of any file:
+The proofs cover what the program works out: the family tree, the flags, the shelf's groups and the
+totals. **That the printed report shows those answers is only tested.** That includes whether each
+row and finding is printed, what it says, where it stands, and that `--from` leaves the others out.
+Nor do the proofs rule out a crash, or running out of memory or time.
+
+**Proved,** about reading the file:
 
 - No line is skipped. Each that has more than blanks and a comment gives a label or a mistake.
   Whether it gives the right one, and at which column, is only tested.
 
-**Proved,** of any labels, as they were read:
+**Proved,** about the labels, once they're read:
 
-- They are refused if there's a malformed line, a duplicate name, a missing parent, a missing dish,
-  an impossible date, a dish that's already gone or circular ancestry. No others are refused.
-- Each of those mistakes, other than a cycle, has a problem listed at its line and column. That a
-  cycle is listed at all, where it is, and that nothing else is listed, are only tested. So is that
-  a `~` label with several kinds of mistake has each of them listed.
-- If they're accepted, the tree has each dish that they make, once, and no other. Each has its
-  label's parent, date and isolation mark. It's gone just if a `~` label names it, by itself or in a
-  range, and has that label's date.
-- The tree has just their findings, in their order, each with its dish, date, line and note.
+- A file is refused if it has any of the mistakes above, and no other file is.
+- Each mistake, other than a cycle, is listed at its line and column. It's only tested that a cycle
+  is listed, that a `~` label with several mistakes has each listed, and that nothing else is.
+- The family tree has each dish that the labels make, once, and no other. Each has its label's
+  parent, date and isolation mark.
+- A dish is gone just if a `~` label names it, by itself or in a range, and it has that label's
+  date.
+- The findings are just the file's, in its order, each with its dish, date, line and note.
 
-**Proved,** of the flags that are worked out for any tree and any findings:
+**Proved,** about the flags:
 
-- A dish is flagged by exactly the findings that reach it under the rule above.
+- A dish is flagged by exactly the findings that reach it, as "What is flagged" describes.
 - A dish that was found contaminated is flagged by that finding, even if it was declared clean.
-- An ordinary transfer from a flagged dish has all of that dish's flags.
+- A transfer from a flagged dish has all of that dish's flags, unless it's a clean isolation.
 - A flagged dish's parent has all of its flags, unless one of the two is a clean isolation.
 - No finding flags a dish in another family, or on the other side of a clean isolation.
 - Dates never change a flag, and nor does a dish's being gone.
-- The dish that's chosen for a finding's "Reaches back to" is the one where the rule stops going
-  back. Those for "Suspect" are exactly the other dishes that it flags, and those for "Stops at
-  clean isolations" are exactly the isolations made from a dish that it flags.
-- The totals count each covered dish once, as contaminated, suspect or not flagged, and no other.
+- A finding's "Reaches back to" is the oldest dish that it reaches. Its "Suspect" list has exactly
+  the other dishes that it flags. Its "Stops at clean isolations" list has exactly the isolations
+  made from a dish that it flags.
 
-**Proved,** of what a report covers, for any tree and any findings:
+**Proved,** about which dishes a report covers:
 
 - With `--from`, that dish and its descendants are covered, and no other dish is. Without it, every
   dish is.
-- The drawing of the tree adds one row for each covered dish, and none for any other. What a row
-  says and where it stands are only tested.
-- The findings that are chosen to follow the tree are exactly those in the covered dishes, in order
-  of number.
+- Drawing the tree visits each covered dish once, and no other. That each visit prints the dish's
+  row is only tested.
+- The findings under the tree are exactly those in the covered dishes, in order of number.
+- The tree's totals count each covered dish once, as contaminated, suspect or not flagged, and no
+  other dish.
 - `--from` changes no dish's flags, what it's watched for, or its heading on the shelf.
 
-**Proved,** of the shelf that's worked out for any tree and any findings:
+**Proved,** about the shelf:
 
-- Each covered dish that isn't gone is in one group, once, and no other dish is in any. Its group is
-  the first that fits, and each group keeps the order of the tree's list of dishes.
-- A dish is under `Contaminated` or `Suspect` only if it's flagged, and under the other two headings
-  only if it isn't.
-- A dish is watched for exactly the findings that share its last isolation, unless it's flagged.
-- If an ordinary transfer from an isolation is contaminated, neither the isolation nor another
-  ordinary transfer from it is under plain `Not flagged`.
-- The findings that are chosen are exactly those that flag a dish on the shelf, or that one is
-  watched for. They're in order of number.
-- The totals count each dish on the shelf once, as contaminated, suspect or not flagged.
+- Each covered dish that isn't gone is listed once, under the first heading that fits, and no other
+  dish is listed.
+- A flagged dish is under `Contaminated` or `Suspect`, and no other dish is.
+- An unflagged dish is watched for exactly the findings that share its last isolation.
+- If a transfer from an isolation is contaminated, neither the isolation nor its other transfers are
+  under plain `Not flagged`. A transfer here means one that isn't itself an isolation.
+- The findings under the shelf are exactly those that a listed dish is flagged by or watched for, in
+  order of number.
+- The totals count each listed dish once, as contaminated, suspect or not flagged.
 
-That the printed rows are those groups', with the tree's flags, is only tested.
+**Proved,** about the command:
 
-**Proved,** of the command:
-
-- If the labels are refused, it exits with 1 and prints nothing on standard output. It sends a line
-  to standard error for each problem that was listed.
-- If they're accepted, but no dish has just the name that `--from` gives, it exits with 2 and prints
-  nothing on standard output. Its message is only tested.
-- If they're accepted otherwise, it exits with 0, unless writing the output fails.
-- If its arguments ask for a report and it exits with 0, it has read its input to the end. It has
-  printed all of the text that it made of that input, and nothing else: the shelf with `--shelf`,
-  and otherwise the tree, from the dish that `--from` names, if any. That the input is the file that
-  was named is only tested.
-
-The proofs don't rule out a crash, or running out of memory or time.
+- If the file is refused, it exits with 1 and prints nothing on standard output. It sends a line to
+  standard error for each mistake that was listed.
+- If the file is accepted, but has no dish with the name that `--from` gives, it exits with 2 and
+  prints nothing on standard output.
+- Any other accepted file gives exit code 0, unless writing the output fails.
+- If a run that asks for a report exits with 0, it read its input to the end. It also printed all of
+  the text that it made for that report, and nothing else.
 
 **Checked on every run:** the finished tree has no cycle, and each parent and each finding's dish is
-in it. No label makes a name that has a dot.
+in it. Only a batch's dishes have a dot in their names.
 
-**Only tested:** what each label is read as, the order of siblings, of mistakes and of a row's
-findings, that no flag or list names anything twice, and all that turns the tree, the shelf, the
-flags, the lists, the totals and the mistakes into text. So is that a file with no `~` label prints
-the tree that it always did, and that reports without `--from` are as they were before it. The tests
-have a slow model, in src/model_*.tests, with its own reader, list of mistakes and reports. On
-generated and damaged files, the program has to give the model's tree and shelf byte for byte, or
-else just the model's mistakes, by kind, line and column. Generated families are also tried from one
-of their dishes. The rest of each message has only fixed examples. The built program is run on files
-of 200,000 dishes.
+**Only tested,** besides what's named above:
+
+- How the options are read, and that the input is the file that was named.
+- The order of the tree's rows, the shelf's rows, the mistakes and a row's findings.
+- That no row or list names a finding or a dish twice.
+- The wording of the error messages.
+- That a file with no `~` label, and a report without `--from`, print what they did before those
+  were added.
+
+The tests have a slow model, in src/model_*.tests, with its own reader, list of mistakes and
+reports. On generated and damaged files, the program has to give the model's tree and shelf byte for
+byte, or else just the model's mistakes, by kind, line and column. Generated families are also tried
+with `--from`. The rest of each error message has only fixed examples. The built program is run on
+files of 200,000 dishes.

@@ -225,6 +225,147 @@ test "so is the isolation itself, and only the findings that rows name are print
     """)
 }
 
+const five_findings = """
+  !B.1 2026-01-05
+  !B.2 2026-01-05
+  !B.3 2026-01-05
+  !B.4 2026-01-05
+  !B.5 2026-01-05
+
+  """
+
+const watch_for_five =
+  "watch (finding 1 in B.1, finding 2 in B.2, finding 3 in B.3, finding 4 in B.4, finding 5 in B.5)"
+
+test "failed isolations put their parent and their batch mates on watch" with scenarios {
+  labels = ">A 2026-01-01 iso\nA>B 2026-01-02 x6 iso\n{five_findings}~B.1-5 2026-01-05\n"
+  expect_shelf(labels, """
+    Not flagged, but watch
+      A  2026-01-01  clean isolation  {watch_for_five}
+      B.6  2026-01-02  clean isolation  {watch_for_five}
+
+    Finding 1 (line 3): B.1 was found contaminated on 2026-01-05
+
+    Finding 2 (line 4): B.2 was found contaminated on 2026-01-05
+
+    Finding 3 (line 5): B.3 was found contaminated on 2026-01-05
+
+    Finding 4 (line 6): B.4 was found contaminated on 2026-01-05
+
+    Finding 5 (line 7): B.5 was found contaminated on 2026-01-05
+
+    2 dishes on the shelf: 0 contaminated, 0 suspect, 2 not flagged
+
+    """)
+}
+
+test "a contaminated founder puts its batch mates on watch, up to any isolation" with scenarios {
+  labels = """
+    >SP 2026-01-02 x3
+    SP.2>M 2026-01-09
+    SP.3>N 2026-01-09 iso
+    >LM 2026-01-02 x2
+    LM.1>K 2026-01-09
+    !SP.1 2026-01-06  # yeast
+    !K 2026-01-12
+
+    """
+  expect_shelf(labels, """
+    Contaminated
+      SP.1  2026-01-02  CONTAMINATED (finding 1)
+      K  2026-01-09  CONTAMINATED (finding 2)
+
+    Suspect
+      LM.1  2026-01-02  SUSPECT (finding 2 in K)
+
+    Not flagged, but watch
+      SP.2  2026-01-02  watch (finding 1 in SP.1)
+      M  2026-01-09  watch (finding 1 in SP.1)
+      SP.3  2026-01-02  watch (finding 1 in SP.1)
+
+    Not flagged
+      N  2026-01-09  clean isolation
+      LM.2  2026-01-02
+
+    Finding 1 (line 6): SP.1 was found contaminated on 2026-01-06
+      Note: yeast
+
+    Finding 2 (line 7): K was found contaminated on 2026-01-12
+
+    8 dishes on the shelf: 2 contaminated, 1 suspect, 5 not flagged
+
+    """)
+}
+
+const failed_isolation = """
+  >R 2026-01-01
+  R>A 2026-01-05 iso
+  A>P 2026-01-12 x2
+  P.1>Q 2026-01-20
+  P.1>B 2026-01-20 x3 iso
+  P.1>S 2026-01-20 iso
+  B.1>C 2026-01-27
+  B.2>D 2026-01-27
+  B.2>E 2026-01-27 iso
+  ~P.1 2026-01-20
+  ~B.2 2026-01-27
+  !B.1 2026-01-30  # wet spot
+
+  """
+
+test "a watch covers every dish with the parent's start, or a batch mate's" with scenarios {
+  expect_shelf(failed_isolation, """
+    Contaminated
+      B.1  2026-01-20  clean isolation  CONTAMINATED (finding 1)
+
+    Suspect
+      C  2026-01-27  SUSPECT (finding 1 in B.1)
+
+    Not flagged, but watch
+      A  2026-01-05  clean isolation  watch (finding 1 in B.1)
+      Q  2026-01-20  watch (finding 1 in B.1)
+      D  2026-01-27  watch (finding 1 in B.1)
+      B.3  2026-01-20  clean isolation  watch (finding 1 in B.1)
+      P.2  2026-01-12  watch (finding 1 in B.1)
+
+    Not flagged
+      R  2026-01-01
+      E  2026-01-27  clean isolation
+      S  2026-01-20  clean isolation
+
+    Finding 1 (line 12): B.1 was found contaminated on 2026-01-30
+      Note: wet spot
+
+    10 dishes on the shelf: 1 contaminated, 1 suspect, 8 not flagged
+
+    """)
+}
+
+test "the whole tree shows no watch" with scenarios {
+  expect_printed("", failed_isolation, """
+    R  2026-01-01
+    └─ A  2026-01-05  clean isolation
+       ├─ P.1  2026-01-12  gone 2026-01-20
+       │  ├─ Q  2026-01-20
+       │  ├─ B.1  2026-01-20  clean isolation  CONTAMINATED (finding 1)
+       │  │  └─ C  2026-01-27  SUSPECT (finding 1 in B.1)
+       │  ├─ B.2  2026-01-20  clean isolation  gone 2026-01-27
+       │  │  ├─ D  2026-01-27
+       │  │  └─ E  2026-01-27  clean isolation
+       │  ├─ B.3  2026-01-20  clean isolation
+       │  └─ S  2026-01-20  clean isolation
+       └─ P.2  2026-01-12
+
+    Finding 1 (line 12): B.1 was found contaminated on 2026-01-30
+      Note: wet spot
+      Reaches back to: B.1 itself, a clean isolation
+      Suspect: C
+
+    12 dishes: 1 contaminated, 1 suspect, 10 not flagged
+
+    """)
+}
+
 test "an empty shelf has only its totals" with scenarios {
   labels = each("", ">A 2026-01-04 x12\n~A.1-12 2026-01-04\n!A.7 2026-01-09\n")
   expect_shelf(labels, "0 dishes on the shelf: 0 contaminated, 0 suspect, 0 not flagged\n")

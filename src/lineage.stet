@@ -7,6 +7,7 @@ pub type FindingId = Size
 
 pub data Dish {
   name: Text,
+  label: Text,  // The name on the label that made it, which its batch mates share.
   parent: DishId?,
   date: Date,
   is_isolation: Bool,

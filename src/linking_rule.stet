@@ -100,9 +100,10 @@ spec fn is_named(dishes: [Dish], id: DishId, mention: Mention) -> Bool {
   id < dishes.size and dishes[id].name == mention.name
 }
 
-// The dish has the name, the date, the isolation mark and the parent that this label gives it.
+// The dish names this label, and has the name, date, isolation mark and parent that it gives.
 spec fn is_dish_of(dishes: [Dish], dish: Dish, label: Transfer) -> Bool {
   label.makes(dish.name)
+    and dish.label == label.made.name
     and dish.date == label.date
     and dish.is_isolation == label.is_isolation
     and match label.parent {

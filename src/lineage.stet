@@ -25,6 +25,17 @@ pub fn parents_come_first(dishes: [Dish]) -> Bool {
   every id, dish in dishes { dish.parent is not some(parent) or parent < id }
 }
 
+// A label gives all of its dishes one parent and one isolation mark.
+pub spec fn batch_mates_agree(dishes: [Dish]) -> Bool {
+  every dish in dishes {
+    every mate in dishes {
+      if dish.label == mate.label {
+        dish.parent == mate.parent and dish.is_isolation == mate.is_isolation
+      }
+    }
+  }
+}
+
 pub spec fn Lineage.parent_of(self, id: Int) -> Int? { @dishes.get(id)?.parent }
 
 pub spec fn Lineage.are_children(self, children: [List<DishId>]) -> Bool {

@@ -3,7 +3,7 @@ part linking_gone, linking_rule, linking_lemmas
 
 import graph { Graph }
 import time { Date }
-import ./lineage { Dish, DishId, Finding, Lineage }
+import ./lineage { Dish, DishId, Finding, Lineage, batch_mates_agree }
 import ./notation { Labels, Mention, Problem, Removal, Transfer }
 import ./walk { Walk }
 
@@ -14,6 +14,7 @@ pub data Refused { problems: List<Problem> }
 pub fn link(labels: Labels) -> Lineage {
   // The tree has exactly the labels' dishes, parents, dates, isolations, gone dates and findings.
   claim if succeeds { is_tree_of(result, labels) }
+  claim if succeeds { batch_mates_agree(result.dishes) }
 
   // Labels that have a mistake are refused, and no others are.
   claim fails == (has_bad_label(labels) or has_circle(labels.transfers))

@@ -143,6 +143,19 @@ test "so are those of the largest batch, whose tenth dish comes after its ninth"
   expect_same_report(">A 2026-01-04\nA>B 2026-01-05 x999\nB.10>C 2026-01-05 x2\n!C.1 2026-01-05")
 }
 
+// Generated findings are always in a batch's last dish, and these are in any.
+test "so are those of three generations of batches, with any isolations and any two findings" {
+  first = ">A 2026-01-04 x2 {each("", "iso")}"
+  second = "A.1>B 2026-01-04 x2 {each("", "iso")}"
+  third = "B.2>C 2026-01-04 x2 {each("", "iso")}"
+  names = ["A.1", "A.2", "B.1", "B.2", "C.1", "C.2"]
+  for one in names {
+    for other in names {
+      expect_same_report("{first}\n{second}\n{third}\n!{one} 2026-01-05\n!{other} 2026-01-05")
+    }
+  }
+}
+
 test "so are those from any one dish" (first: Step, steps: List<Step>, seed: u64, chosen: u8) {
   lab = lab_of([first] + steps, seed)
   from = lab.plates[Int(chosen) % lab.plates.size].name
@@ -209,6 +222,25 @@ test "the shelf has just the tree's rows that aren't gone" (steps: List<Step>, s
     in_tree = dish_rows(report.write(lineage))
     expect in_tree.size == lab.plates.size
     expect dish_rows(report.write_shelf(lineage)) == in_tree.filter(row => not row.contains("gone"))
+  }
+}
+
+fn Plate.is_parent_or_mate_of(self, other: Plate) -> Bool {
+  other.parent == @name or other.name.cut('.').0 == @name.cut('.').0
+}
+
+// This reads the printed shelf, and doesn't use the model or the rule for a watch.
+test "no parent or batch mate of a contaminated dish is under plain Not flagged" (
+  steps: List<Step>,
+  seed: u64,
+) {
+  for lab in [lab_of(steps, seed), lab_of(large_family(seed, 4), seed)] {
+    shelf = report.write_shelf(linking.link(notation.read(lab.file_with_removals(seed))))
+    plain = shelf.cut_text("Not flagged\n").1 else ""
+    bad = lab.plates.filter(plate => lab.labels.any(label => label.starts_with("!{plate.name} ")))
+    for plate in lab.plates.filter(plate => plain.contains("  {plate.name}  ")) {
+      expect not bad.any(found => plate.is_parent_or_mate_of(found))
+    }
   }
 }
 

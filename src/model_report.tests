@@ -77,7 +77,7 @@ const headings: List<(Text, Text)> = [
 ]
 
 type Lab { plates: List<Plate>, removals: List<Removal>, traces: List<Trace> = [] }
-type Trace { finding: Finding, oldest: Plate, reached: Set<Text> }
+type Trace { finding: Finding, oldest: Plate, reached: Set<Text>, doubted: List<Text> }
 
 fn Lab.named(self, name: Text?) -> Plate? { @plates.first_where(plate => plate.name == name) }
 
@@ -119,7 +119,7 @@ fn Lab.follow(self, finding: Finding) -> Trace {
     if plate.comes_from(reached) and not plate.label.is_isolation { reached.add(plate.name) }
   }
 
-  Trace { finding, oldest, reached }
+  Trace { finding, oldest, reached, doubted: @starts_in_doubt(found) }
 }
 
 fn Plate.comes_from(self, names: Set<Text>) -> Bool {
@@ -145,18 +145,27 @@ fn Lab.row(self, plate: Plate) -> Text {
   row
 }
 
-fn Lab.last_isolation(self, name: Text?) -> Text? {
-  plate = try @named(name)
-  if plate.label.is_isolation { plate.name } else { @last_isolation(plate.parent_name()) }
+// Its last isolation, or its founder if it has none.
+fn Lab.start(self, plate: Plate) -> Plate {
+  if plate.label.is_isolation { return plate }
+  parent = @named(plate.parent_name()) else return plate
+  @start(parent)
+}
+
+fn Lab.starts_in_doubt(self, found: Plate) -> List<Text> {
+  var starts = @plates.filter(mate => mate.label.made.line == found.label.made.line)
+  starts.push(@start(found))
+  if @named(found.parent_name()) is some(parent) { starts.push(@start(parent)) }
+  starts.map(start => start.name)
 }
 
 fn Lab.watch(self, plate: Plate) -> Text {
   if @traces.any(followed => followed.reached.has(plate.name)) { return "" }
-  isolation = @last_isolation(plate.name) else return ""
+  start = @start(plate).name
   var causes = List<Text>()
   for index, followed in @traces {
     found = followed.finding.dish.text
-    if @last_isolation(found) == isolation { causes.push("finding {index + 1} in {found}") }
+    if followed.doubted.has(start) { causes.push("finding {index + 1} in {found}") }
   }
 
   if causes.is_empty() { "" } else { "  watch ({causes.join(", ")})" }
@@ -200,7 +209,7 @@ fn opening(number: Int, finding: Finding) -> Text {
 }
 
 fn Lab.explanation(self, number: Int, followed: Trace) -> Text {
-  Trace { finding, oldest, reached } = followed
+  Trace { finding, oldest, reached, .. } = followed
   found = finding.dish
   var text = opening(number, finding)
   text.add("  Reaches back to: {oldest.name}")

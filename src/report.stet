@@ -2,7 +2,7 @@
 part report_shelf, report_shelf_rule, report_shelf_harm, report_from_harm
 
 import unicode/wrapping
-import ./lineage { Dish, DishId, FindingId, Lineage }
+import ./lineage { Dish, DishId, FindingId, Lineage, batch_mates_agree }
 import ./suspicion { Suspicion }
 import ./tree
 import ./watch { Watch }

@@ -54,3 +54,25 @@ pub proof fn a_bad_transfer_casts_doubt(
 spec fn is_transfer_from(dish: Dish, source: DishId) -> Bool {
   dish.parent == source and not dish.is_isolation
 }
+
+// Nor does the dish that a contaminated one was made from, whatever either was declared to be.
+pub proof fn a_bad_dish_casts_doubt_on_its_parent(shelf: Shelf, finding: FindingId, id: DishId) {
+  spec lineage = shelf.report.lineage
+
+  require finding < lineage.findings.size
+  require lineage.dishes[lineage.findings[finding].dish].parent == id
+
+  claim not shelf.under(:not_flagged).has(id)
+}
+
+// Nor does a dish that was made at the same sitting. Every lineage from `linking.link` meets the
+// first requirement.
+pub proof fn a_bad_dish_casts_doubt_on_its_batch(shelf: Shelf, finding: FindingId, id: DishId) {
+  spec lineage = shelf.report.lineage
+
+  require batch_mates_agree(lineage.dishes)
+  require finding < lineage.findings.size, id < lineage.dishes.size
+  require lineage.dishes[id].label == lineage.dishes[lineage.findings[finding].dish].label
+
+  claim not shelf.under(:not_flagged).has(id)
+}

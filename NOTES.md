@@ -24,7 +24,8 @@
    no other dish. With `--from`, that goes for just that dish and its descendants.
 9. A file that was accepted before there were `~` labels prints the same tree report.
 10. `--from` never changes a dish's flags, what it's watched for, or a finding's number. Those come
-    from the whole file. Without `--from`, every report is as it was before there was that option.
+    from the whole file. Without `--from`, the tree is as it was before there was that option.
+11. An unflagged batch mate or parent of a contaminated dish is never under plain `Not flagged`.
 
 ## Other rules
 

@@ -134,10 +134,17 @@ its descendants, and then its next sibling. After them come the findings that a 
 totals. An empty shelf has only the totals.
 
 A dish's *last isolation* is itself if it's a clean isolation, or else its nearest ancestor that is
-one, if any. An unflagged dish is watched if it has the same last isolation as a contaminated dish,
-gone or not, and its row ends with all such findings. So when five of an isolation's six transfers
-are contaminated, the sixth is watched, and so is the isolation. This isn't a flag: the tree doesn't
-show it, and the totals count a watched dish as not flagged.
+one, if any. Its *start* is its last isolation, or its founder if it has none. An unflagged dish is
+watched for a finding just if its start is one of these:
+
+- the contaminated dish's start;
+- the start of the contaminated dish's parent;
+- a batch mate of the contaminated dish, meaning a dish made by the same label.
+
+The contaminated dish may be gone. The watched dish's row ends with each such finding, once and by
+number. So when five of a batch of six are contaminated, the sixth and their parent are flagged or
+watched, even if the batch was declared clean. A watch isn't a flag: the tree doesn't show it, and
+the totals count a watched dish as not flagged.
 
 ## One dish and its descendants
 
@@ -241,7 +248,8 @@ Nor do the proofs rule out a crash, or running out of memory or time.
 - Each covered dish that isn't gone is listed once, under the first heading that fits, and no other
   dish is listed.
 - A flagged dish is under `Contaminated` or `Suspect`, and no other dish is.
-- An unflagged dish is watched for exactly the findings that share its last isolation.
+- An unflagged dish is watched for exactly the findings that "The shelf" describes.
+- No parent or batch mate of a contaminated dish is under plain `Not flagged`.
 - If a transfer from an isolation is contaminated, neither the isolation nor its other transfers are
   under plain `Not flagged`. A transfer here means one that isn't itself an isolation.
 - The findings under the shelf are exactly those that a listed dish is flagged by or watched for, in
@@ -267,8 +275,8 @@ in it. Only a batch's dishes have a dot in their names.
 - The order of the tree's rows, the shelf's rows, the mistakes and a row's findings.
 - That no row or list names a finding or a dish twice.
 - The wording of the error messages.
-- That a file with no `~` label, and a report without `--from`, print what they did before those
-  were added.
+- That the tree without `--from` is as it was before that option, and for a file with no `~` label,
+  as it was before those.
 
 The tests have a slow model, in src/model_*.tests, with its own reader, list of mistakes and
 reports. On generated and damaged files, the program has to give the model's tree and shelf byte for

@@ -7,12 +7,14 @@ pub type FindingId = Size
 
 pub data Dish {
   name: Text,
-  label: Text,  // The name on the label that made it, which its batch mates share.
   parent: DishId?,
   date: Date,
   is_isolation: Bool,
   gone: Date?,  // The day that it was thrown out or used up.
 }
+
+// The name on the label that made it, which its batch mates share.
+pub fn Dish.label(self) -> Str { @name.cut('.').0 }
 
 // A dish was found contaminated. The note may be empty.
 pub data Finding { dish: DishId, date: Date, line: Int, note: Text }
@@ -29,7 +31,7 @@ pub fn parents_come_first(dishes: [Dish]) -> Bool {
 pub spec fn batch_mates_agree(dishes: [Dish]) -> Bool {
   every dish in dishes {
     every mate in dishes {
-      if dish.label == mate.label {
+      if dish.label() == mate.label() {
         dish.parent == mate.parent and dish.is_isolation == mate.is_isolation
       }
     }

@@ -303,7 +303,6 @@ fn Linker.linked_dish(self, id: DraftId, gone: Gone, walked: Walk) -> Dish {
   parent = transfer.parent.map(mention => @dish_id(mention, walked))
   Dish {
     name,
-    label: transfer.made.name,
     parent,
     date: transfer.date,
     is_isolation: transfer.is_isolation,

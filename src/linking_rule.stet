@@ -103,7 +103,7 @@ spec fn is_named(dishes: [Dish], id: DishId, mention: Mention) -> Bool {
 // The dish names this label, and has the name, date, isolation mark and parent that it gives.
 spec fn is_dish_of(dishes: [Dish], dish: Dish, label: Transfer) -> Bool {
   label.makes(dish.name)
-    and dish.label == label.made.name
+    and dish.label() == label.made.name
     and dish.date == label.date
     and dish.is_isolation == label.is_isolation
     and match label.parent {

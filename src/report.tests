@@ -105,14 +105,30 @@ test "a flagged dish isn't watched, and nor is another isolation of the same bat
     """
 }
 
-test "a finding in a newer isolation doesn't put the older one on watch" {
+test "a finding in a newer isolation puts the older one on watch, even once it's gone" {
   expect shelf_of(">A 2026-01-01 iso\nA>B 2026-01-02 iso\n!B 2026-01-03\n~B 2026-01-03") == """
-    Not flagged
-      A  2026-01-01  clean isolation
+    Not flagged, but watch
+      A  2026-01-01  clean isolation  watch (finding 1 in B)
+
+    Finding 1 (line 3): B was found contaminated on 2026-01-03
 
     1 dish on the shelf: 0 contaminated, 0 suspect, 1 not flagged
 
     """
+}
+
+test "a watch names each finding once and by number, whichever way it's near" {
+  file = """
+    >A 2026-01-01 x2 iso
+    A.1>B 2026-01-02
+    A.1>C 2026-01-02 iso
+    !B 2026-01-03
+    !A.2 2026-01-03
+    !C 2026-01-03
+    !A.2 2026-01-04
+    """
+  watch = "watch (finding 1 in B, finding 2 in A.2, finding 3 in C, finding 4 in A.2)"
+  expect shelf_of(file).contains("\n  A.1  2026-01-01  clean isolation  {watch}\n")
 }
 
 test "the shelf has each finding that its rows name, even in a dish that isn't covered" {

@@ -21,7 +21,7 @@ pub fn write_shelf(lineage: Lineage, top: DishId? = none) -> Text {
 }
 
 pub type Shelf { report: Report, watch: Watch }
-  claim @watch.is_of(@report.lineage)
+  claim @watch.lineage == @report.lineage
 
 fn Shelf.new(lineage: Lineage, top: DishId?) -> Shelf {
   claim result.report.top == top
@@ -34,7 +34,7 @@ fn Shelf.has(self, id: DishId) -> Bool {
 }
 
 // The findings that a dish is watched for. A flagged dish isn't watched.
-fn Shelf.watched_for(self, id: DishId) -> [FindingId] {
+fn Shelf.watched_for(self, id: DishId) -> List<FindingId> {
   claim every finding: FindingId { result.has(finding) == @report.is_watched_for(id, finding) }
 
   if @report.suspicion.flags[id].is_empty() { @watch.findings_near(id) } else { [] }
@@ -48,7 +48,7 @@ fn Shelf.heading_of(self, id: DishId) -> Heading {
     :contaminated
   } else if not flags.is_empty() {
     :suspect
-  } else if not @watched_for(id).is_empty() {
+  } else if @watch.has_findings_near(id) {
     :watched
   } else {
     :not_flagged

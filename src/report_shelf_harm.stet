@@ -46,8 +46,8 @@ pub proof fn a_bad_transfer_casts_doubt(
 
   claim not shelf.under(:not_flagged).has(id)
 
-  // Both dishes have the source as their last isolation.
-  prove watch.last_isolation(lineage.dishes, source) == source
+  // Both dishes have the source as their start.
+  prove watch.start_of(lineage.dishes, source) == source
   prove watch.is_near(lineage, id, finding)
 }
 
@@ -72,7 +72,7 @@ pub proof fn a_bad_dish_casts_doubt_on_its_batch(shelf: Shelf, finding: FindingI
 
   require batch_mates_agree(lineage.dishes)
   require finding < lineage.findings.size, id < lineage.dishes.size
-  require lineage.dishes[id].label == lineage.dishes[lineage.findings[finding].dish].label
+  require lineage.dishes[id].label() == lineage.dishes[lineage.findings[finding].dish].label()
 
   claim not shelf.under(:not_flagged).has(id)
 }

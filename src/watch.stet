@@ -1,76 +1,111 @@
-// Finds the findings that share a dish's last clean isolation. They needn't flag the dish, but they
-// cast doubt on the isolation that it came from.
+// Finds the findings that are near a dish. They needn't flag it, but they cast doubt on its start,
+// which is its last clean isolation, or its founder if it has none.
 import ./lineage { Dish, DishId, FindingId, Lineage, parents_come_first }
 
+// A batch's dishes share one list, since a list for each could take 999 times the memory.
 pub type Watch {
-  last_isolations: List<DishId?>,       // For each dish.
-  by_isolation: List<List<FindingId>>,  // For each dish, the findings whose last isolation it is.
+  pub readonly lineage: read Lineage,
+  starts: List<DishId>,                    // For each dish.
+  by_parent_start: List<List<FindingId>>,  // The findings, by the start of their dish's parent.
+  by_label: Map<Text, List<FindingId>>,    // The findings, by the label that made their dish.
 }
-
-// The dish itself if it's a clean isolation, or else its nearest ancestor that is one.
-pub spec fn last_isolation(dishes: [Dish], id: Int) -> Int? {
-  decreases max(id, 0)
-
-  dish = try dishes.get(id)
-  if dish.is_isolation { return id }
-  if dish.parent is some(parent) and parent < id { last_isolation(dishes, parent) } else { none }
-}
-
-pub spec fn is_near(lineage: Lineage, id: Int, finding: Int) -> Bool {
-  lineage.findings.get(finding) is some(found)
-    and last_isolation(lineage.dishes, id) is some(isolation)
-    and last_isolation(lineage.dishes, found.dish) == isolation
-}
-
-pub spec fn Watch.is_of(self, lineage: Lineage) -> Bool {
-  @last_isolations.size == lineage.dishes.size
-    and @by_isolation.size == lineage.dishes.size
-    and (every id, isolation in @last_isolations {
-      isolation == last_isolation(lineage.dishes, id)
-    })
-    and every isolation, listed in @by_isolation {
-      every finding: FindingId {
-        listed.has(finding)
-          == (lineage.findings.get(finding) is some(found)
-            and last_isolation(lineage.dishes, found.dish) == isolation)
-      }
+  claim @starts.size == @lineage.dishes.size and @by_parent_start.size == @lineage.dishes.size
+  claim every id, start in @starts { start == start_of(@lineage.dishes, id) }
+  claim every start, listed in @by_parent_start {
+    every finding: FindingId {
+      listed.has(finding) == has_parent_start(@lineage, finding, start)
     }
+  }
+  claim every label: Text {
+    every finding: FindingId {
+      (@by_label.get(label) is some(listed) and listed.has(finding))
+        == has_label(@lineage, finding, label)
+    }
+  }
+
+pub spec fn start_of(dishes: [Dish], id: Int) -> Int {
+  decreases max(id, 0)
+  claim result <= id and (id < 0 or result >= 0)
+
+  dish = dishes.get(id) else return id
+  if dish.parent is some(parent) and parent < id and not dish.is_isolation {
+    start_of(dishes, parent)
+  } else {
+    id
+  }
+}
+
+// The dish's start is the contaminated dish's, or its parent's, or a batch mate of it.
+pub spec fn is_near(lineage: Lineage, id: Int, finding: Int) -> Bool {
+  found = lineage.findings.get(finding) else return false
+  start = start_of(lineage.dishes, id)
+  start == start_of(lineage.dishes, found.dish)
+    or has_parent_start(lineage, finding, start)
+    or (lineage.dishes.get(start) is some(dish) and has_label(lineage, finding, dish.label()))
+}
+
+spec fn has_parent_start(lineage: Lineage, finding: Int, start: Int) -> Bool {
+  lineage.findings.get(finding) is some(found)
+    and lineage.parent_of(found.dish) is some(parent)
+    and start_of(lineage.dishes, parent) == start
+}
+
+spec fn has_label(lineage: Lineage, finding: Int, label: Text) -> Bool {
+  lineage.findings.get(finding) is some(found) and lineage.dishes[found.dish].label() == label
 }
 
 pub fn Watch.new(lineage: Lineage) -> Watch {
-  claim result.is_of(lineage)
+  claim result.lineage == lineage
 
-  last_isolations = find_last_isolations(lineage.dishes)
-  var by_isolation = List.filled(lineage.dishes.size, List<FindingId>())
+  starts = find_starts(lineage.dishes)
+  var by_parent_start = List.filled(lineage.dishes.size, List<FindingId>())
+  var by_label = Map<Text, List<FindingId>>()
   for next, finding in lineage.findings {
-    if last_isolations[finding.dish] is some(isolation) { by_isolation[isolation].push(next) }
+    dish = lineage.dishes[finding.dish]
+    if dish.parent is some(parent) { by_parent_start[starts[parent]].push(next) }
+    by_label.get_or_insert(dish.label(), []).push(next)
   }
 
-  Watch { last_isolations, by_isolation }
+  Watch { lineage, starts, by_parent_start, by_label }
 }
 
-// The findings in dishes that have the same last isolation as this one, by number.
-pub fn Watch.findings_near(self, id: DishId) -> [FindingId] {
-  isolation = @last_isolations[id] else return []
-  @by_isolation[isolation]
+// By number. A contaminated dish's own start needs no list: it's either the start of that dish's
+// parent, or the dish itself, which is in its own batch.
+pub fn Watch.findings_near(self, id: DishId) -> List<FindingId> {
+  claim result.is_sorted()
+  claim every finding: FindingId { result.has(finding) == is_near(@lineage, id, finding) }
+
+  start = @starts[id]
+  (@by_parent_start[start] + @findings_in_batch(start)).sorted()
+}
+
+// This is quick however many there are.
+pub fn Watch.has_findings_near(self, id: DishId) -> Bool {
+  claim result == any finding in 0..@lineage.findings.size { is_near(@lineage, id, finding) }
+
+  start = @starts[id]
+  not @by_parent_start[start].is_empty() or not @findings_in_batch(start).is_empty()
+}
+
+fn Watch.findings_in_batch(self, id: DishId) -> [FindingId] {
+  findings = @by_label.get(@lineage.dishes[id].label()) else return []
+  findings
 }
 
 // One pass is enough, because parents come first.
-fn find_last_isolations(dishes: [Dish]) -> List<DishId?> {
+fn find_starts(dishes: [Dish]) -> List<DishId> {
   require parents_come_first(dishes)
   claim result.size == dishes.size
-  claim every id, isolation in result { isolation == last_isolation(dishes, id) }
+  claim every id, start in result { start == start_of(dishes, id) }
 
-  var isolations = List<DishId?>()
+  var starts = List<DishId>()
   for id, dish in dishes {
-    if dish.is_isolation {
-      isolations.push(id)
-    } else if dish.parent is some(parent) {
-      isolations.push(isolations[parent])
+    if dish.parent is some(parent) and not dish.is_isolation {
+      starts.push(starts[parent])
     } else {
-      isolations.push(none)
+      starts.push(id)
     }
   }
 
-  isolations
+  starts
 }

@@ -45,6 +45,14 @@ awk 'BEGIN {
 "$PROGRAM" wide > out
 test "$(tail -n 1 out)" = '199,801 dishes: 100,000 contaminated, 0 suspect, 99,801 not flagged'
 
+# Half of each batch of isolations is contaminated, and only its last dish is left.
+{ cat wide; awk 'BEGIN { for (i = 0; i < 200; i++) print "~D" i ".1-998 2026-01-02" }'; } > thinned
+"$PROGRAM" --shelf thinned > out
+test "$(tail -n 1 out)" = '201 dishes on the shelf: 0 contaminated, 0 suspect, 201 not flagged'
+test "$(grep -c '  watch (' out)" = 201
+grep -q '^  R  2026-01-01  watch (finding 1 in D0.1, .*, finding 100000 in D199.500)$' out
+grep -q '^  D1.999  .*  watch (finding 501 in D1.1, .*, finding 1000 in D1.500)$' out
+
 # All the findings share one isolation, which is gone with most of its transfers. Only the one dish
 # that's left should cost a list of them.
 awk 'BEGIN {

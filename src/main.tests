@@ -410,13 +410,13 @@ fn expect_printed(arguments: Str, labels: Str, stdout: Str) {
 
 test "--from covers a dish, even a gone one, and all of its descendants" with scenarios {
   expect_printed("--from B", two_strains, """
-    B  2026-02-01  clean isolation  gone 2026-03-20
+    B  2026-02-01  clean isolation  gone 2026-03-20  watch (finding 2 in D.1)
     ├─ C.1  2026-02-14  gone 2026-03-01  SUSPECT (finding 2 in D.1)
     │  ├─ D.1  2026-03-01  gone 2026-03-12  CONTAMINATED (finding 2)
     │  └─ D.2  2026-03-01  gone 2026-03-12  SUSPECT (finding 2 in D.1)
     │     ├─ E  2026-03-12  clean isolation
     │     └─ F  2026-03-12  SUSPECT (finding 2 in D.1)
-    └─ C.2  2026-02-14
+    └─ C.2  2026-02-14  watch (finding 2 in D.1)
 
     Finding 2 (line 11): D.1 was found contaminated on 2026-03-09
       Note: green mold at the rim
@@ -427,6 +427,14 @@ test "--from covers a dish, even a gone one, and all of its descendants" with sc
     7 dishes: 1 contaminated, 3 suspect, 3 not flagged
 
     """)
+}
+
+test "a tree from one dish says that its batch mates went bad" with scenarios {
+  labels = ">A 2026-01-01 iso\nA>B 2026-01-02 x6\n{five_findings}"
+  with_labels(labels, () => {
+    expect run_command("--from B.6 labels.txt").stdout.lines()[0]
+      == "B.6  2026-01-02  {watch_for_five}"
+  })
 }
 
 test "a finding's section is whole, even where it names dishes that are left out" with scenarios {

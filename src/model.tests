@@ -205,14 +205,19 @@ test "labels for gone dishes add their dates to the report, and change nothing e
   }
 }
 
-// The rows that describe a dish, without their branches or what they're watched for.
-fn dish_rows(text: Str) -> List<Text> {
+// The rows that describe a dish, without their branches.
+fn whole_rows(text: Str) -> List<Text> {
   rows = text.lines().filter_map(line => {
-    row = "P{try line.cut('P').1}".cut_text("  watch (").0
-    if row.contains("  ") { Text(row) } else { none }
+    row = "P{try line.cut('P').1}"
+    if row.contains("  ") { row } else { none }
   })
 
   rows.sorted()
+}
+
+// The same, without what they're watched for.
+fn dish_rows(text: Str) -> List<Text> {
+  whole_rows(text).map(row => Text(row.cut_text("  watch (").0))
 }
 
 // This compares the two reports with each other, and not with the model.
@@ -264,6 +269,22 @@ test "from a dish, the rows are the whole report's for it and its descendants, a
     expect dish_rows(report.write(lineage, top)) == rows
     expect dish_rows(report.write_shelf(lineage, top))
       == rows.filter(row => not row.contains("gone"))
+  }
+}
+
+// The shelf is of the same file with no dish gone, so it has a row to compare with each.
+test "no dish looks safer in a tree from one dish than on the whole shelf, even if it's gone" (
+  first: Step,
+  steps: List<Step>,
+  seed: u64,
+  chosen: u8,
+) {
+  for lab in [lab_of([first] + steps, seed), lab_of(large_family(seed, 4), seed)] {
+    from = lab.plates[Int(chosen) % lab.plates.size].name
+    shelf = report.write_shelf(linking.link(notation.read(lab.file())))
+    lineage = linking.link(notation.read((lab.labels + lab.removals(seed)).join("\n")))
+    expect whole_rows(without_gone_dates(report.write(lineage, lineage.find_dish(from))))
+      == whole_rows(shelf).filter(row => lab.descends(row.cut(' ').0, from))
   }
 }
 

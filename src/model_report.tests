@@ -34,7 +34,7 @@ fn lab_of(labels: Labels) -> Lab {
 }
 
 pub fn write(labels: Labels, from: Text? = none) -> Text {
-  lab = lab_of(labels)
+  lab = Lab { ..lab_of(labels), is_watch_in_tree: from is not none }
   plates = lab.covered(from)
   var text = ""
   for top in lab.at_margin(from) { text.add(lab.family(top)) }
@@ -76,7 +76,13 @@ const headings: List<(Text, Text)> = [
   ("Not flagged", ""),
 ]
 
-type Lab { plates: List<Plate>, removals: List<Removal>, traces: List<Trace> = [] }
+type Lab {
+  plates: List<Plate>,
+  removals: List<Removal>,
+  traces: List<Trace> = [],
+  is_watch_in_tree: Bool = false,
+}
+
 type Trace { finding: Finding, oldest: Plate, reached: Set<Text>, doubted: List<Text> }
 
 fn Lab.named(self, name: Text?) -> Plate? { @plates.first_where(plate => plate.name == name) }
@@ -171,9 +177,14 @@ fn Lab.watch(self, plate: Plate) -> Text {
   if causes.is_empty() { "" } else { "  watch ({causes.join(", ")})" }
 }
 
+fn Lab.tree_row(self, plate: Plate) -> Text {
+  if @is_watch_in_tree { @row(plate) + @watch(plate) } else { @row(plate) }
+}
+
 // The founder's section, and then one for each parent in every tenth generation.
 fn Lab.family(self, founder: Plate) -> Text {
-  var text = "{@row(founder)}\n{@branches(founder, "", 10)}\n", generation: List<Plate> = [founder]
+  var text = "{@tree_row(founder)}\n{@branches(founder, "", 10)}\n"
+  var generation: List<Plate> = [founder]
   while not generation.is_empty() {
     for _ in 0..10 {
       generation = generation.flat_map(plate => @children(plate.name))
@@ -193,7 +204,7 @@ fn Lab.branches(self, parent: Plate, indent: Str, generations: Int) -> Text {
   var text = ""
   for index, child in children {
     is_last = index == children.size - 1
-    text.add("{indent}{if is_last { "└" } else { "├" }}─ {@row(child)}\n")
+    text.add("{indent}{if is_last { "└" } else { "├" }}─ {@tree_row(child)}\n")
     text.add(@branches(child, "{indent}{if is_last { " " } else { "│" }}  ", generations - 1))
   }
 

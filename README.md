@@ -143,8 +143,8 @@ watched for a finding just if its start is one of these:
 
 The contaminated dish may be gone. The watched dish's row ends with each such finding, once and by
 number. So when five of a batch of six are contaminated, the sixth and their parent are flagged or
-watched, even if the batch was declared clean. A watch isn't a flag: the tree doesn't show it, and
-the totals count a watched dish as not flagged.
+watched, even if the batch was declared clean. A watch isn't a flag: the totals count a watched dish
+as not flagged, and the tree shows a watch only with `--from`.
 
 ## One dish and its descendants
 
@@ -165,6 +165,11 @@ whole section, even where that names a dish that's left out. The totals count th
 
 Flags still come from the whole file. So a row can name a finding in a dish that's left out, as
 those above do, and then that finding has no section.
+
+The row of a watched dish, gone or not, ends as it would on the shelf, with all that it's watched
+for. So `--from C.2` on that file begins:
+
+    C.2  2026-02-14  watch (finding 1 in D.1)
 
 With `--shelf` too, in either order, the shelf has the covered dishes that aren't gone. Under it are
 all the findings that its rows name, whichever dish they're in.

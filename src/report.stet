@@ -12,7 +12,7 @@ const list_width = 76.0
 // Covers `top` and its descendants, or every dish if there's no top.
 pub fn write(lineage: Lineage, top: DishId? = none) -> Text {
   report = Report(lineage, top)
-  var text = tree.draw(lineage, top, id => report.describe_dish(id))
+  var text = tree.draw(lineage, top, id => report.describe_tree_row(id))
   (suspects, stops) = (report.suspects(), report.stops())
   for finding in report.covered_findings() {
     text.add(report.describe_finding(finding, suspects[finding], stops[finding]))
@@ -23,9 +23,16 @@ pub fn write(lineage: Lineage, top: DishId? = none) -> Text {
   text
 }
 
-// Suspicion comes from the whole lineage, since a finding in a dish that isn't covered can still
-// reach one that is.
-type Report { lineage: read Lineage, suspicion: Suspicion, top: DishId?, covered: List<Bool> }
+// Flags and watches come from the whole lineage, since a finding in a dish that isn't covered can
+// still reach one that is.
+type Report {
+  lineage: read Lineage,
+  suspicion: Suspicion,
+  watch: Watch,
+  top: DishId?,
+  covered: List<Bool>,
+}
+  claim @watch.lineage == @lineage
   claim @suspicion == suspicion.assess(@lineage)
   claim @suspicion.flags.size == @lineage.dishes.size
   claim every id, finding in @lineage.findings { @suspicion.flags[finding.dish].has(id) }
@@ -38,7 +45,8 @@ fn Report.new(lineage: Lineage, top: DishId?) -> Report {
   assessed = suspicion.assess(lineage)
   prove every id, finding in lineage.findings { assessed.flags[finding.dish].has(id) }
 
-  Report { lineage, suspicion: assessed, top, covered: lineage.covered_from(top) }
+  covered = lineage.covered_from(top)
+  Report { lineage, suspicion: assessed, watch: Watch(lineage), top, covered }
 }
 
 // A dish that's both contaminated and suspect counts as contaminated.
@@ -52,6 +60,10 @@ spec fn Report.flags_of(self, id: Int) -> [FindingId] {
 
 spec fn Report.is_contaminated(self, id: Int) -> Bool {
   any finding in @lineage.findings { finding.dish == id }
+}
+
+spec fn Report.is_watched_for(self, id: Int, finding: Int) -> Bool {
+  @flags_of(id).size == 0 and watch.is_near(@lineage, id, finding)
 }
 
 spec fn Report.is_isolated_from(self, id: DishId, finding: FindingId) -> Bool {
@@ -83,6 +95,23 @@ fn Report.describe_dish(self, id: DishId) -> Text {
   if not own.is_empty() { row.add("  CONTAMINATED ({own.join(", ")})") }
   if not others.is_empty() { row.add("  SUSPECT ({others.join(", ")})") }
   row
+}
+
+// The findings that a dish is watched for. A flagged dish isn't watched.
+fn Report.watched_for(self, id: DishId) -> List<FindingId> {
+  claim every finding: FindingId { result.has(finding) == @is_watched_for(id, finding) }
+
+  if @suspicion.flags[id].is_empty() { @watch.findings_near(id) } else { [] }
+}
+
+fn Report.describe_watch(self, id: DishId) -> Text {
+  findings = @watched_for(id).map(finding => @cite(finding))
+  if findings.is_empty() { "" } else { "  watch ({findings.join(", ")})" }
+}
+
+// The whole tree shows no watch, since the contaminated dishes are in it.
+fn Report.describe_tree_row(self, id: DishId) -> Text {
+  if @top is none { @describe_dish(id) } else { @describe_dish(id) + @describe_watch(id) }
 }
 
 // The findings in the covered dishes, by number.

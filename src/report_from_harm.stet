@@ -24,7 +24,7 @@ pub proof fn choosing_a_line_hides_no_doubt(
   require id < lineage.dishes.size
   claim if Shelf(lineage, top) returns line and Shelf(lineage, none) returns whole {
     line.report.suspicion.flags[id] == whole.report.suspicion.flags[id]
-      and line.watched_for(id).has(finding) == whole.watched_for(id).has(finding)
+      and line.report.watched_for(id).has(finding) == whole.report.watched_for(id).has(finding)
       and line.heading_of(id) == whole.heading_of(id)
   }
 }

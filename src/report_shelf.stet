@@ -20,24 +20,16 @@ pub fn write_shelf(lineage: Lineage, top: DishId? = none) -> Text {
   text
 }
 
-pub type Shelf { report: Report, watch: Watch }
-  claim @watch.lineage == @report.lineage
+pub type Shelf { report: Report }
 
 fn Shelf.new(lineage: Lineage, top: DishId?) -> Shelf {
   claim result.report.top == top
 
-  Shelf { report: Report(lineage, top), watch: Watch(lineage) }
+  Shelf { report: Report(lineage, top) }
 }
 
 fn Shelf.has(self, id: DishId) -> Bool {
   @report.covered[id] and @report.lineage.dishes[id].gone is none
-}
-
-// The findings that a dish is watched for. A flagged dish isn't watched.
-fn Shelf.watched_for(self, id: DishId) -> List<FindingId> {
-  claim every finding: FindingId { result.has(finding) == @report.is_watched_for(id, finding) }
-
-  if @report.suspicion.flags[id].is_empty() { @watch.findings_near(id) } else { [] }
 }
 
 fn Shelf.heading_of(self, id: DishId) -> Heading {
@@ -48,7 +40,7 @@ fn Shelf.heading_of(self, id: DishId) -> Heading {
     :contaminated
   } else if not flags.is_empty() {
     :suspect
-  } else if @watch.has_findings_near(id) {
+  } else if @report.watch.has_findings_near(id) {
     :watched
   } else {
     :not_flagged
@@ -85,7 +77,7 @@ fn Shelf.named_findings(self) -> List<FindingId> {
 
     if not @has(id) { continue }
     named.extend(@report.suspicion.flags[id])
-    named.extend(@watched_for(id))
+    named.extend(@report.watched_for(id))
   }
 
   named.keys().sorted()
@@ -110,13 +102,8 @@ fn Shelf.describe_group(self, heading: Heading) -> Text {
   if ids.is_empty() { return "" }
   var text = "{heading.title}\n"
   for id in ids {
-    text.add("  {@report.describe_dish(id)}{@describe_watch(id)}\n")
+    text.add("  {@report.describe_dish(id)}{@report.describe_watch(id)}\n")
   }
 
   text + "\n"
-}
-
-fn Shelf.describe_watch(self, id: DishId) -> Text {
-  findings = @watched_for(id).map(finding => @report.cite(finding))
-  if findings.is_empty() { "" } else { "  watch ({findings.join(", ")})" }
 }

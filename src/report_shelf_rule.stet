@@ -5,10 +5,6 @@ spec fn Report.is_on_shelf(self, id: Int) -> Bool {
   @covers(id) and @lineage.dishes.get(id) is some(dish) and dish.gone is none
 }
 
-spec fn Report.is_watched_for(self, id: Int, finding: Int) -> Bool {
-  @flags_of(id).size == 0 and watch.is_near(@lineage, id, finding)
-}
-
 spec fn Report.first_heading_that_fits(self, id: Int) -> Heading {
   if @is_contaminated(id) { return :contaminated }
   if @flags_of(id).size > 0 { return :suspect }

@@ -431,10 +431,65 @@ test "--from covers a dish, even a gone one, and all of its descendants" with sc
 
 test "a tree from one dish says that its batch mates went bad" with scenarios {
   labels = ">A 2026-01-01 iso\nA>B 2026-01-02 x6\n{five_findings}"
-  with_labels(labels, () => {
-    expect run_command("--from B.6 labels.txt").stdout.lines()[0]
-      == "B.6  2026-01-02  {watch_for_five}"
-  })
+  expect_printed("--from B.6", labels, """
+    B.6  2026-01-02  {watch_for_five}
+
+    Finding 1 (line 3): B.1 was found contaminated on 2026-01-05
+      Reaches back to: B.1, made from the clean isolation A
+
+    Finding 2 (line 4): B.2 was found contaminated on 2026-01-05
+      Reaches back to: B.2, made from the clean isolation A
+
+    Finding 3 (line 5): B.3 was found contaminated on 2026-01-05
+      Reaches back to: B.3, made from the clean isolation A
+
+    Finding 4 (line 6): B.4 was found contaminated on 2026-01-05
+      Reaches back to: B.4, made from the clean isolation A
+
+    Finding 5 (line 7): B.5 was found contaminated on 2026-01-05
+      Reaches back to: B.5, made from the clean isolation A
+
+    1 dish: 0 contaminated, 0 suspect, 1 not flagged
+
+    """)
+}
+
+test "it has the evidence for a flag from a dish that's left out" with scenarios {
+  expect_printed("--from D.2", example.utf8_lossy(), """
+    D.2  2026-03-01  SUSPECT (finding 1 in D.1)
+    ├─ E  2026-03-12  clean isolation
+    └─ F  2026-03-12  SUSPECT (finding 1 in D.1)
+
+    Finding 1 (line 9): D.1 was found contaminated on 2026-03-09
+      Note: green mold at the rim
+      Reaches back to: C.1, made from the clean isolation B
+      Suspect: C.1, D.2, F
+      Stops at clean isolations: E
+
+    3 dishes: 0 contaminated, 2 suspect, 1 not flagged
+
+    """)
+}
+
+test "it has each finding that a row names once, by number, and no other" with scenarios {
+  labels = "{failed_isolation}!R 2026-02-02\nE>G 2026-02-03\n!G 2026-02-09\n!Q 2026-02-10\n"
+  expect_printed("--from B.2", labels, """
+    B.2  2026-01-20  clean isolation  gone 2026-01-27  watch (finding 1 in B.1)
+    ├─ D  2026-01-27  watch (finding 1 in B.1)
+    └─ E  2026-01-27  clean isolation  watch (finding 3 in G)
+       └─ G  2026-02-03  CONTAMINATED (finding 3)
+
+    Finding 1 (line 12): B.1 was found contaminated on 2026-01-30
+      Note: wet spot
+      Reaches back to: B.1 itself, a clean isolation
+      Suspect: C
+
+    Finding 3 (line 15): G was found contaminated on 2026-02-09
+      Reaches back to: G, made from the clean isolation E
+
+    4 dishes: 1 contaminated, 0 suspect, 3 not flagged
+
+    """)
 }
 
 test "a finding's section is whole, even where it names dishes that are left out" with scenarios {

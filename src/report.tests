@@ -64,11 +64,17 @@ test "a row says that a dish is gone after its isolation mark, and before its fl
 }
 
 test "a finding in an ancestor, a sibling or a cousin still flags the covered dishes" {
-  found = each("A", "B.1", "C")
+  (found, suspects) =
+    each(("A", "B.1, C, B.2, D"), ("B.1", "A, C, B.2, D"), ("C", "A, B.1, B.2, D"))
+
   file = ">A 2026-01-01\nA>B 2026-01-02 x2\nB.1>C 2026-01-03\nB.2>D 2026-01-03\n!{found} 2026-01-04"
   expect report_of(file, from: "B.2") == """
     B.2  2026-01-02  SUSPECT (finding 1 in {found})
     └─ D  2026-01-03  SUSPECT (finding 1 in {found})
+
+    Finding 1 (line 5): {found} was found contaminated on 2026-01-04
+      Reaches back to: A, a founder
+      Suspect: {suspects}
 
     2 dishes: 0 contaminated, 2 suspect, 0 not flagged
 

@@ -288,6 +288,32 @@ test "no dish looks safer in a tree from one dish than on the whole shelf, even 
   }
 }
 
+// The number after each use of the word, in the order that they're printed.
+fn numbers_after(word: Str, text: Str) -> List<Int> {
+  text.split_text("{word} ").list()[1..].map(rest => {
+    rest.split_in(ascii_set(" ,)")).first()?.to_int() else panic("no number follows {word}")
+  })
+}
+
+// This reads each report's own text.
+test "every report prints each finding that its rows name, once and by number, and no other" (
+  first: Step,
+  steps: List<Step>,
+  seed: u64,
+  chosen: u8,
+) {
+  for lab in [lab_of([first] + steps, seed), lab_of(large_family(seed, 4), seed)] {
+    lineage = linking.link(notation.read(lab.file_with_removals(seed)))
+    for top in [none, lineage.find_dish(lab.plates[Int(chosen) % lab.plates.size].name)] {
+      for text in [report.write(lineage, top), report.write_shelf(lineage, top)] {
+        rows = text.cut_text("Finding ").0
+        expect numbers_after("Finding", text)
+          == Set.of(numbers_after("finding", rows)).keys().sorted()
+      }
+    }
+  }
+}
+
 // This is empty only if the file is accepted.
 fn reported(file: [u8]) -> List<Mistake> {
   _ = printed(file) catch refused {

@@ -38,10 +38,9 @@ pub fn write(labels: Labels, from: Text? = none) -> Text {
   plates = lab.covered(from)
   var text = ""
   for top in lab.at_margin(from) { text.add(lab.family(top)) }
+  rows = plates.map(plate => lab.tree_row(plate))
   for index, followed in lab.traces {
-    if plates.any(plate => plate.name == followed.finding.dish.text) {
-      text.add(lab.explanation(index + 1, followed))
-    }
+    if is_named_in(rows, index + 1) { text.add(lab.explanation(index + 1, followed)) }
   }
 
   text + lab.totals(plates, "")
@@ -60,13 +59,14 @@ pub fn write_shelf(labels: Labels, from: Text? = none) -> Text {
   }
 
   for index, finding in labels.findings {
-    title = "finding {index + 1}"
-    if rows.any(row => [" in ", ",", ")"].any(next => row.contains("{title}{next}"))) {
-      text.add("{opening(index + 1, finding)}\n")
-    }
+    if is_named_in(rows, index + 1) { text.add("{opening(index + 1, finding)}\n") }
   }
 
   text + lab.totals(plates, " on the shelf")
+}
+
+fn is_named_in(rows: [Text], number: Int) -> Bool {
+  rows.any(row => [" in ", ",", ")"].any(next => row.contains("finding {number}{next}")))
 }
 
 const headings: List<(Text, Text)> = [

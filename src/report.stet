@@ -14,7 +14,7 @@ pub fn write(lineage: Lineage, top: DishId? = none) -> Text {
   report = Report(lineage, top)
   var text = tree.draw(lineage, top, id => report.describe_tree_row(id))
   (suspects, stops) = (report.suspects(), report.stops())
-  for finding in report.covered_findings() {
+  for finding in report.findings_under_tree() {
     text.add(report.describe_finding(finding, suspects[finding], stops[finding]))
   }
 
@@ -66,6 +66,11 @@ spec fn Report.is_watched_for(self, id: Int, finding: Int) -> Bool {
   @flags_of(id).size == 0 and watch.is_near(@lineage, id, finding)
 }
 
+// The dish is flagged by the finding, or watched for it.
+spec fn Report.names(self, id: Int, finding: Int) -> Bool {
+  @flags_of(id).has(finding) or @is_watched_for(id, finding)
+}
+
 spec fn Report.is_isolated_from(self, id: DishId, finding: FindingId) -> Bool {
   dish = @lineage.dishes.get(id) else return false
   dish.is_isolation and dish.parent is some(parent) and @flags_of(parent).has(finding)
@@ -114,10 +119,11 @@ fn Report.describe_tree_row(self, id: DishId) -> Text {
   if @top is none { @describe_dish(id) } else { @describe_dish(id) + @describe_watch(id) }
 }
 
-// The findings in the covered dishes, by number.
-fn Report.covered_findings(self) -> List<FindingId> {
-  claim result
-    == range_list(0, @lineage.findings.size).filter(id => @covers(@lineage.findings[id].dish))
+// The findings that the tree's rows name, each once, by number.
+fn Report.findings_under_tree(self) -> List<FindingId> {
+  claim result == range_list(0, @lineage.findings.size).filter(finding => {
+    any id in 0..@lineage.dishes.size { @covers(id) and @names(id, finding) }
+  })
 
   var ids = List<FindingId>()
   for id, finding in @lineage.findings {

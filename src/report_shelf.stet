@@ -66,13 +66,16 @@ fn Shelf.under(self, heading: Heading) -> List<DishId> {
 fn Shelf.named_findings(self) -> List<FindingId> {
   claim result.is_sorted()
   claim every finding: FindingId {
-    result.has(finding) == any id in 0..@report.lineage.dishes.size { @report.names(id, finding) }
+    result.has(finding) == any id in 0..@report.lineage.dishes.size {
+      @report.is_on_shelf(id) and @report.names(id, finding)
+    }
   }
 
   var named = Set<FindingId>()
   for id in 0..@report.lineage.dishes.size {
     invariant every finding: FindingId {
-      named.has(finding) == any done in 0..id { @report.names(done, finding) }
+      named.has(finding)
+        == any done in 0..id { @report.is_on_shelf(done) and @report.names(done, finding) }
     }
 
     if not @has(id) { continue }

@@ -19,8 +19,3 @@ spec fn Report.is_under(self, id: Int, heading: Heading) -> Bool {
 spec fn Report.dishes_under(self, heading: Heading) -> [Int] {
   range_list(0, @lineage.dishes.size).filter(id => @is_under(id, heading))
 }
-
-// The dish has a row on the shelf, and the row names the finding.
-spec fn Report.names(self, id: Int, finding: FindingId) -> Bool {
-  @is_on_shelf(id) and (@flags_of(id).has(finding) or @is_watched_for(id, finding))
-}

@@ -2,11 +2,7 @@
 
 ## Open questions about the spec
 
-- `--from` leaves out the findings in other dishes. Should their flags on the covered dishes go too?
-  They stay, or a suspect dish would look safe, against rule 1. So in the tree a flag can name a
-  finding that has no section. Should that section be printed?
-- With `--from`, the findings under the shelf "work as today". That's taken to mean every finding
-  that a row names, even one in a dish that's left out.
+None.
 
 ## Rules that must always hold
 
@@ -26,10 +22,11 @@
 10. `--from` never changes a dish's flags, what it's watched for, or a finding's number. Those come
     from the whole file. Without `--from`, the tree is as it was before there was that option.
 11. An unflagged batch mate or parent of a contaminated dish is never under plain `Not flagged`.
+12. Every finding that a report's rows name is printed below them, once.
 
 ## Other rules
 
-The owner has settled these five:
+The owner has settled these:
 
 - The last clean isolation isn't flagged, however many of its transfers are contaminated. The shelf
   says to watch it and its other branches.
@@ -39,6 +36,8 @@ The owner has settled these five:
   it.
 - Findings aren't grouped. Each dish lists every finding that reaches it.
 - `x003` is a batch of 3, whose dishes are B.1 to B.3. Any year from 0000 to 9999 is accepted.
+- With `--from`, the flags from a finding outside the covered dishes stay. The tree and the shelf
+  both print every finding that a row names.
 
 The rest are the builder's choices:
 

@@ -51,8 +51,9 @@ gone stays in the tree, and its row has `gone` and the date before any flags:
 
 Findings aren't grouped: each dish lists every finding that reaches it. So output and memory grow
 with dishes times findings. In one family with no isolations, 2,000 dishes and 200 findings print
-12 MB, and 20,000 dishes and 2,000 findings print 1.3 GB and need 2 GB of memory. `--from` prints
-less, but still works out the flags of the whole file.
+12 MB, and 20,000 dishes and 2,000 findings print 1.3 GB and need 2 GB of memory. Watches grow in the
+same way, on the shelf and in a tree from one dish. `--from` works out the flags of the whole file,
+and prints whole sections, so it can need the memory and much of the output for just one row.
 
 ## The notation
 
@@ -156,15 +157,19 @@ D.2  2026-03-01  SUSPECT (finding 1 in D.1)
 ├─ E  2026-03-12  clean isolation
 └─ F  2026-03-12  SUSPECT (finding 1 in D.1)
 
+Finding 1 (line 9): D.1 was found contaminated on 2026-03-09
+  Note: green mold at the rim
+  Reaches back to: C.1, made from the clean isolation B
+  Suspect: C.1, D.2, F
+  Stops at clean isolations: E
+
 3 dishes: 0 contaminated, 2 suspect, 1 not flagged
 ```
 
-The dish's row is at the margin, and a section's ten generations are counted from there. The
-findings in the covered dishes follow, each with its number and line in the whole file, and with its
-whole section, even where that names a dish that's left out. The totals count the covered dishes.
-
-Flags still come from the whole file. So a row can name a finding in a dish that's left out, as
-those above do, and then that finding has no section.
+The dish's row is at the margin, and a section's ten generations are counted from there. Flags and
+watches still come from the whole file. Under the tree is each finding that a row names, in a flag
+or a watch, whichever dish it's in, and no other. Each is there once, by number, with the section
+that it has in the whole tree. The totals count the covered dishes.
 
 The row of a watched dish, gone or not, ends as it would on the shelf, with all that it's watched
 for. So `--from C.2` on that file begins:
@@ -243,7 +248,8 @@ Nor do the proofs rule out a crash, or running out of memory or time.
   dish is.
 - Drawing the tree visits each covered dish once, and no other. That each visit prints the dish's
   row is only tested.
-- The findings under the tree are exactly those in the covered dishes, in order of number.
+- The findings under the tree are exactly those that a covered dish is flagged by or watched for,
+  each once, in order of number.
 - The tree's totals count each covered dish once, as contaminated, suspect or not flagged, and no
   other dish.
 - `--from` changes no dish's flags, what it's watched for, or its heading on the shelf.
@@ -257,8 +263,8 @@ Nor do the proofs rule out a crash, or running out of memory or time.
 - No parent or batch mate of a contaminated dish is under plain `Not flagged`.
 - If a transfer from an isolation is contaminated, neither the isolation nor its other transfers are
   under plain `Not flagged`. A transfer here means one that isn't itself an isolation.
-- The findings under the shelf are exactly those that a listed dish is flagged by or watched for, in
-  order of number.
+- The findings under the shelf are exactly those that a listed dish is flagged by or watched for,
+  each once, in order of number.
 - The totals count each listed dish once, as contaminated, suspect or not flagged.
 
 **Proved,** about the command:
@@ -278,7 +284,7 @@ in it. Only a batch's dishes have a dot in their names.
 
 - How the options are read, and that the input is the file that was named.
 - The order of the tree's rows, the shelf's rows, the mistakes and a row's findings.
-- That no row or list names a finding or a dish twice.
+- That no row names a finding twice, and no finding's list names a dish twice.
 - The wording of the error messages.
 - That the tree without `--from` is as it was before that option, and for a file with no `~` label,
   as it was before those.

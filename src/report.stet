@@ -36,6 +36,9 @@ type Report {
   claim @suspicion == suspicion.assess(@lineage)
   claim @suspicion.flags.size == @lineage.dishes.size
   claim every id, finding in @lineage.findings { @suspicion.flags[finding.dish].has(id) }
+  claim every flags in @suspicion.flags {
+    every finding in flags { finding < @lineage.findings.size }
+  }
   claim @covered.size == @lineage.dishes.size
   claim every id, is_covered in @covered { is_covered == @lineage.is_covered(@top, id) }
 
@@ -67,7 +70,7 @@ spec fn Report.is_watched_for(self, id: Int, finding: Int) -> Bool {
 }
 
 // The dish is flagged by the finding, or watched for it.
-spec fn Report.names(self, id: Int, finding: Int) -> Bool {
+spec fn Report.names(self, id: Int, finding: FindingId) -> Bool {
   @flags_of(id).has(finding) or @is_watched_for(id, finding)
 }
 
@@ -119,18 +122,60 @@ fn Report.describe_tree_row(self, id: DishId) -> Text {
   if @top is none { @describe_dish(id) } else { @describe_dish(id) + @describe_watch(id) }
 }
 
-// The findings that the tree's rows name, each once, by number.
-fn Report.findings_under_tree(self) -> List<FindingId> {
-  claim result == range_list(0, @lineage.findings.size).filter(finding => {
-    any id in 0..@lineage.dishes.size { @covers(id) and @names(id, finding) }
-  })
+// Each is greater than the last, so none is there twice.
+spec fn is_by_number(findings: [FindingId]) -> Bool {
+  every later, finding in findings {
+    every earlier in 0..later { findings[earlier] < finding }
+  }
+}
 
-  var ids = List<FindingId>()
-  for id, finding in @lineage.findings {
-    if @covered[finding.dish] { ids.push(id) }
+// The findings that the tree's rows name.
+fn Report.findings_under_tree(self) -> List<FindingId> {
+  claim is_by_number(result)
+  claim every finding: FindingId {
+    result.has(finding) == any id in 0..@lineage.dishes.size { @covers(id) and @names(id, finding) }
   }
 
-  ids
+  // In the whole tree, each finding is named in its own dish's row.
+  if @top is none {
+    return List.filled_by(@lineage.findings.size, finding => finding)
+  }
+
+  @named_findings(@covered)
+}
+
+// The findings that these dishes' rows name, whichever dish they were found in.
+fn Report.named_findings(self, has_row: [Bool]) -> List<FindingId> {
+  require has_row.size == @lineage.dishes.size
+  claim is_by_number(result)
+  claim every finding: FindingId {
+    result.has(finding) == any id in 0..has_row.size { has_row[id] and @names(id, finding) }
+  }
+
+  var is_named = List.filled(@lineage.findings.size, false)
+  for id, flags in @suspicion.flags {
+    invariant every finding, named in is_named {
+      named == any done in 0..id { has_row[done] and @names(done, finding) }
+    }
+
+    if not has_row[id] { continue }
+    mark(edit is_named, flags)
+    mark(edit is_named, @watched_for(id))
+  }
+
+  var findings = List<FindingId>()
+  for finding, named in is_named {
+    if named { findings.push(finding) }
+  }
+
+  findings
+}
+
+fn mark(edit marks: List<Bool>, findings: [FindingId]) {
+  claim marks.size == old marks.size
+  claim every finding, marked in marks { marked == ((old marks)[finding] or findings.has(finding)) }
+
+  for finding in findings { marks[finding] = true }
 }
 
 // For each finding, the dishes that it flags, other than the one that it was found in.

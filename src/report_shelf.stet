@@ -64,26 +64,14 @@ fn Shelf.under(self, heading: Heading) -> List<DishId> {
 
 // The findings that the shelf's rows name, by number. They may be in dishes that aren't covered.
 fn Shelf.named_findings(self) -> List<FindingId> {
-  claim result.is_sorted()
+  claim is_by_number(result)
   claim every finding: FindingId {
     result.has(finding) == any id in 0..@report.lineage.dishes.size {
       @report.is_on_shelf(id) and @report.names(id, finding)
     }
   }
 
-  var named = Set<FindingId>()
-  for id in 0..@report.lineage.dishes.size {
-    invariant every finding: FindingId {
-      named.has(finding)
-        == any done in 0..id { @report.is_on_shelf(done) and @report.names(done, finding) }
-    }
-
-    if not @has(id) { continue }
-    named.extend(@report.suspicion.flags[id])
-    named.extend(@report.watched_for(id))
-  }
-
-  named.keys().sorted()
+  @report.named_findings(List.filled_by(@report.lineage.dishes.size, id => @has(id)))
 }
 
 fn Shelf.totals(self) -> Totals {

@@ -66,6 +66,9 @@ awk 'BEGIN {
 test "$(tail -n 1 out)" = '1 dish on the shelf: 0 contaminated, 0 suspect, 1 not flagged'
 grep -q '^  Left  2026-01-01  watch (finding 1 in D0.1, .*, finding 100000 in D199.500)$' out
 test "$(grep -c '^Finding' out)" = 100000
+"$PROGRAM" --from Left cleared > out
+grep -q '^Left  2026-01-01  watch (finding 1 in D0.1, .*, finding 100000 in D199.500)$' out
+test "$(grep -c '^  Reaches back to' out)" = 100000
 
 awk 'BEGIN { for (i = 0; i < 200000; i++) print "D" (i + 1) % 200000 ">D" i " 2026-01-01" }' > ring
 code=0

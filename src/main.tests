@@ -29,6 +29,11 @@ test "the example" with scenarios {
   })
 }
 
+test "a comment runs to the end of its line, even if it holds a label" with scenarios {
+  stdout = "B  2026-01-01\n\n1 dish: 0 contaminated, 0 suspect, 1 not flagged\n"
+  expect_printed("", ">B 2026-01-01 # oyster!B 2026-01-05\n", stdout)
+}
+
 test "a problem is reported with its file, line and column" with scenarios {
   labels = ">A 2026-01-04\nA>B\n"
   problem = """

@@ -14,7 +14,18 @@ ln -s "$PROGRAM" tmp/main
 sh -c "$join_command" > out
 test "$(tail -n 1 out)" = '4 dishes on the shelf: 0 contaminated, 1 suspect, 3 not flagged'
 
-printf '>B 2026-01-01 # oyster' > examples/oyster.txt
-printf '!B 2026-01-05\n' > examples/gone.txt
-sh -c "$join_command" > out
-grep -q '^  B  2026-01-01  CONTAMINATED (finding 1)$' out
+# However one file ends, the next one's first label counts.
+for ending in '' ' ' ' #' ' # oyster' '\n# oyster' '\n ' '\r' ' # oyster\r' '\r\n' '\n' '\n\n'; do
+  for label in '!B 2026-01-05' '~B 2026-01-05' 'B>C 2026-01-05' '>C 2026-01-05'; do
+    printf '>B 2026-01-01%b' "$ending" > examples/oyster.txt
+    printf '%s' "$label" > examples/gone.txt
+    sh -c "$join_command" | sed 's/(line [0-9]*)//' > out
+    printf '>B 2026-01-01\n%s\n' "$label" | "$PROGRAM" --shelf | sed 's/(line [0-9]*)//' > expected
+    cmp out expected || { echo "'$label' was lost after '$ending'"; exit 1; }
+  done
+done
+
+# Nor is there a report on just the files that could be read.
+rm examples/gone.txt
+if sh -c "$join_command" > out 2> err; then echo 'a missing file was passed over'; exit 1; fi
+test ! -s out

@@ -38,6 +38,7 @@ The owner has settled these:
 - `x003` is a batch of 3, whose dishes are B.1 to B.3. Any year from 0000 to 9999 is accepted.
 - With `--from`, the flags from a finding outside the covered dishes stay. The tree and the shelf
   both print every finding that a row names.
+- A comment runs to the end of its line, whatever it holds, even a label that `cat` joined to it.
 
 The rest are the builder's choices:
 

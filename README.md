@@ -73,10 +73,24 @@ Write one label on each line, in any order.
 - Only a `~` label can have a range. Its numbers are 1 to 999, without leading zeros, and the first
   is no greater than the second. `~B2-5` has no dot, so it names one dish.
 - `x003` is a batch of 3, and a year can be any four digits.
-- `#` begins a comment. A finding's comment is printed as its note, and no other is printed.
+- `#` begins a comment, which runs to the end of its line, whatever it holds. A finding's comment is
+  printed as its note, and no other is printed.
 - The file is UTF-8 text, with no control characters other than tabs and line endings. Nor can it
   have Unicode's line and paragraph separators, its marks of text direction (such as U+200F), or the
   private codes U+10FE80 to U+10FEFF. That goes for comments too.
+
+## Joining files
+
+**Don't join files with `cat`: it can lose a finding without warning.** If one file ends in
+`>B 2026-01-01 # oyster` with no line break, and the next begins with `!B 2026-01-05`, that finding
+becomes part of the comment, and B isn't flagged. The joined text can't show what was meant.
+
+This command ends each file with a line break, and gives no report if one of them is missing:
+
+    awk 1 examples/oyster.txt examples/gone.txt > tmp/joined.txt && tmp/main --shelf tmp/joined.txt
+
+The line numbers in the report are the joined file's. A byte-order mark at the start of a later file
+is refused as a malformed label.
 
 ## What is flagged
 
@@ -100,7 +114,7 @@ still count.
 ## The shelf
 
 `--shelf` prints the dishes that aren't gone, instead of the tree. The input, the mistakes and the
-exit codes are the same. Add these labels to the file above:
+exit codes are the same. Add these labels, from examples/gone.txt, to the file above:
 
 ```
 ~OY    2026-01-20

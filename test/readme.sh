@@ -29,3 +29,17 @@ done
 rm examples/gone.txt
 if sh -c "$join_command" > out 2> err; then echo 'a missing file was passed over'; exit 1; fi
 test ! -s out
+
+expect_listed() {
+  grep -q "^| $1 |" "$project/README.md" || { echo "README.md lacks exit code $1: $2"; exit 1; }
+}
+
+# A test can't limit memory reliably, so that code was checked by hand.
+expect_listed 102 'memory ran out'
+
+if [ -w /dev/full ]; then
+  code=0
+  "$PROGRAM" --help > /dev/full 2> err || code=$?
+  test "$code" = 101
+  expect_listed 101 '--help to a full disk'
+fi

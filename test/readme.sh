@@ -43,3 +43,15 @@ if [ -w /dev/full ]; then
   test "$code" = 101
   expect_listed 101 '--help to a full disk'
 fi
+
+# Every kind of run ends with a listed code, even with its streams closed or full.
+printf '>A 2026-01-04\n' > good
+printf '>A\n' > bad
+for streams in '' '<&-' '>&-' '2>&-' '> /dev/full' '2> /dev/full' '> /dev/full 2>&1'; do
+  case $streams in */dev/full*) [ -w /dev/full ] || continue ;; esac
+  for arguments in '' good '--shelf good' '--from A good' '--from B good' bad none . --help -x; do
+    code=0
+    sh -c "exec \"\$PROGRAM\" $arguments $streams" < good > out 2> err || code=$?
+    expect_listed "$code" "$arguments $streams"
+  done
+done

@@ -216,10 +216,17 @@ look safe.
     <stdin>:2:1: missing parent: no dish is named A, and line 1 makes A.1 to A.3
     lineage: 1 problem, so no tree was printed
 
-The exit code is 0 if the report was printed, with or without findings, 1 for mistakes in the
-labels, 2 for a wrong argument, a `--from` that names no dish or a file that can't be read, and 3 if
-the report couldn't be written. But if the reader of a pipe leaves early, as with `| head`, the
-command stops quietly with 141.
+## Exit codes
+
+| Code | Meaning |
+|-|-|
+| 0 | The report was printed, with or without findings, or `--help` was. |
+| 1 | The labels have mistakes. |
+| 2 | An argument is wrong, `--from` names no dish, or the file can't be read. |
+| 3 | The report couldn't be written. |
+| 101 | `--help` couldn't be written, as to a full disk. A crash from a bug gives this code too. |
+| 102 | Memory ran out. If the system kills the command first, the shell gives 137 instead. |
+| 141 | The reader of a pipe left early, as `head` does, and the command stopped quietly. |
 
 ## What's proved, and what's tested
 
@@ -300,6 +307,7 @@ in it. Only a batch's dishes have a dot in their names.
 - The order of the tree's rows, the shelf's rows, the mistakes and a row's findings.
 - That no row names a finding twice, and no finding's list names a dish twice.
 - The wording of the error messages.
+- The command that joins files, and the exit codes 101 and 141. Code 102 was only checked by hand.
 - That the tree without `--from` is as it was before that option, and for a file with no `~` label,
   as it was before those.
 

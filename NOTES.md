@@ -39,6 +39,9 @@ The owner has settled these:
 - With `--from`, the flags from a finding outside the covered dishes stay. The tree and the shelf
   both print every finding that a row names.
 - A comment runs to the end of its line, whatever it holds, even a label that `cat` joined to it.
+- Dates are never compared with today's, so a `~` label takes its dish off the shelf whatever its
+  date.
+- `--from` may need the memory for the whole file's flags.
 
 The rest are the builder's choices:
 

@@ -148,6 +148,9 @@ watch` and `Not flagged`. Empty groups are left out. The rows are the tree's, in
 its descendants, and then its next sibling. After them come the findings that a row names, and the
 totals. An empty shelf has only the totals.
 
+Dates are never compared with today's, so a `~` label takes its dish off the shelf whatever its
+date.
+
 A dish's *last isolation* is itself if it's a clean isolation, or else its nearest ancestor that is
 one, if any. Its *start* is its last isolation, or its founder if it has none. An unflagged dish is
 watched for a finding just if its start is one of these:

@@ -1,5 +1,7 @@
 # Reviews
 
+The owner has since decided cases 1 to 8 below. README.md and NOTES.md say what holds today.
+
 ## 2027-01-06, of fe86173
 
 **No bug was found.**

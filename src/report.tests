@@ -123,6 +123,11 @@ test "a finding in a newer isolation puts the older one on watch, even once it's
     """
 }
 
+test "a dish is off the shelf even if the day that it's gone is far in the future" {
+  expect shelf_of(">A 2026-01-01\n!A 2026-01-05\n~A 9999-12-31")
+    == "0 dishes on the shelf: 0 contaminated, 0 suspect, 0 not flagged\n"
+}
+
 test "a watch names each finding once and by number, whichever way it's near" {
   file = """
     >A 2026-01-01 x2 iso

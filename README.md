@@ -51,9 +51,9 @@ gone stays in the tree, and its row has `gone` and the date before any flags:
 
 Findings aren't grouped: each dish lists every finding that reaches it. So output and memory grow
 with dishes times findings. In one family with no isolations, 2,000 dishes and 200 findings print
-12 MB, and 20,000 dishes and 2,000 findings print 1.3 GB and need 2 GB of memory. Watches grow in the
+12 MB, and 20,000 dishes and 2,000 findings print 1.3 GB and need 2 GB of memory. Watches grow the
 same way, on the shelf and in a tree from one dish. `--from` works out the flags of the whole file,
-and prints whole sections, so it can need the memory and much of the output for just one row.
+and prints whole sections, so even a report of one row can be large.
 
 ## The notation
 

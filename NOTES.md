@@ -6,48 +6,35 @@ None.
 
 ## Rules that must always hold
 
-1. Every dish that a finding puts under suspicion is flagged, and no other dish is.
+1. Every dish that a finding puts under suspicion is flagged, and no other dish is. A dish that was
+   found contaminated is always flagged, even if it was declared clean.
 2. A clean isolation holds both ways: no finding on one side of it flags a dish on the other.
-3. A dish that was found contaminated is always flagged, even if it was declared clean.
-4. Every flag names the finding that caused it.
-5. The tree shows every dish once, under the parent that its label names. With `--from`, it has one
-   row for that dish, at the margin, one for each of its descendants, and none for any other dish.
-6. A malformed label, a missing parent or circular ancestry is reported with its location. Nothing
-   is guessed, and no tree or shelf is printed from a file that has a mistake.
-7. A dish's being gone never changes a flag: suspicion passes through it both ways, and its findings
+3. A dish's being gone never changes a flag: suspicion passes through it both ways, and its findings
    still count.
-8. The shelf lists every dish that isn't gone, once, with just the flags that the tree gives it, and
-   no other dish. With `--from`, that goes for just that dish and its descendants.
-9. A file that was accepted before there were `~` labels prints the same tree report.
-10. `--from` never changes a dish's flags, what it's watched for, or a finding's number. Those come
-    from the whole file. Without `--from`, the tree is as it was before there was that option.
-11. An unflagged batch mate or parent of a contaminated dish is never under plain `Not flagged`.
-12. Every finding that a report's rows name is printed below them, once.
+4. Every flag names the finding that caused it, and every finding that a report's rows name is
+   printed below them, once.
+5. The tree shows every dish once, under the parent that its label names.
+6. The shelf lists every dish that isn't gone, once, with just the flags that the tree gives it, and
+   no other dish.
+7. An unflagged batch mate or parent of a contaminated dish is never under plain `Not flagged`.
+8. `--from` narrows either report to just one dish and all of its descendants, and the tree has that
+   dish at the margin. It never changes a dish's flags, what it's watched for, or a finding's
+   number. Those come from the whole file.
+9. A malformed label, a missing parent or circular ancestry is reported with its location. Nothing
+   is guessed, and no tree or shelf is printed from a file that has a mistake.
 
 ## Other rules
 
-The owner has settled these:
+These are the builder's choices, which neither SPEC.md nor README.md gives.
 
-- The last clean isolation isn't flagged, however many of its transfers are contaminated. The shelf
-  says to watch it and its other branches.
-- Each dish of a batch is its own transfer, so a finding reaches batch mates only through their
-  parent.
-- "Newer" goes by ancestry. A clean isolation stops a finding whether it was made before or after
-  it.
-- Findings aren't grouped. Each dish lists every finding that reaches it.
-- `x003` is a batch of 3, whose dishes are B.1 to B.3. Any year from 0000 to 9999 is accepted.
-- With `--from`, the flags from a finding outside the covered dishes stay. The tree and the shelf
-  both print every finding that a row names.
-- A comment runs to the end of its line, whatever it holds, even a label that `cat` joined to it.
-- Dates are never compared with today's, so a `~` label takes its dish off the shelf whatever its
-  date.
-- `--from` may need the memory for the whole file's flags.
-
-The rest are the builder's choices:
+The order of a report:
 
 - Siblings, and founders, are listed by date. Those of one day are in the order of the file.
 - Findings are numbered in the order of the file. A dish can have several, and each counts.
 - A finding's lists name each dish before its descendants, and those before its next sibling.
+
+Mistakes:
+
 - Mistakes are reported together, by line and then by column. A cycle is reported once, on the first
   of its lines, and a duplicate name on each label after the first that makes it.
 - Columns count characters from 1, and a tab is one character.
@@ -59,6 +46,9 @@ The rest are the builder's choices:
 - The first `~` label that names a dish counts even if it has a mistake, unless it's malformed. So a
   later one is `already gone`, and transfers from the dish are checked against the first one's date.
 - `~B` doesn't stand for the whole of a batch B. It's a missing dish, as `!B` is.
+
+The command line:
+
 - The argument after `--from` is always the name, since a dish's name can begin with `-`. If the
   option is given twice, the last one counts.
 - `no dish is named` escapes a name's control characters, other than tabs, line breaks and color

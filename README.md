@@ -96,8 +96,9 @@ is refused as a malformed label.
 
 From the dish that was found, suspicion reaches back through the transfers made after the last clean
 isolation, or to the founder if there was none. That isolation isn't flagged, and nor are its other
-branches. Suspicion then reaches forward to those transfers' descendants, and stops at any newer
-clean isolation. If an isolation is itself found contaminated, suspicion only goes forward from it.
+branches, however many of its transfers are contaminated. Suspicion then reaches forward to those
+transfers' descendants, and stops at any newer clean isolation, whether that was made before or
+after the finding. If an isolation is itself found contaminated, suspicion only goes forward from it.
 
 "After" and "newer" go by ancestry and not by the calendar, so events of the same day are never
 ambiguous. A dish can be made, transferred from and found contaminated on one day. A dish that's

@@ -1,12 +1,18 @@
 // These tests run the real main on a simulated machine.
 import server/scenarios { CommandResult, run_command }
-
-const example: [u8] = embed "../examples/oyster.txt"
-const example_report: [u8] = embed "../examples/oyster.out"
+import ./examples { oyster, oyster_and_gone, oyster_tree, two_strains }
 
 // Runs a test's commands on a machine that has the file labels.txt.
 fn with_labels(labels: Str, scene: fn()) {
   scenarios.run(main, autostart: false, files: [("labels.txt", labels)], scene)
+}
+
+// Expects this report, whether the labels come from standard input or from a file.
+pub fn expect_printed(arguments: Str, labels: Str, stdout: Str) {
+  with_labels(labels, () => {
+    expect run_command(arguments, input: labels) == CommandResult { stdout }
+    expect run_command("{arguments} labels.txt") == CommandResult { stdout }
+  })
 }
 
 test "the tree is printed from a file or from standard input" with scenarios {
@@ -23,11 +29,7 @@ test "the tree is printed from a file or from standard input" with scenarios {
   })
 }
 
-test "the example" with scenarios {
-  with_labels("", () => {
-    expect run_command("", input: example) == CommandResult { stdout: example_report.utf8_lossy() }
-  })
-}
+test "the example" with scenarios { expect_printed("", oyster, oyster_tree) }
 
 test "a comment runs to the end of its line, even if it holds a label" with scenarios {
   stdout = "B  2026-01-01\n\n1 dish: 0 contaminated, 0 suspect, 1 not flagged\n"
@@ -72,25 +74,8 @@ test "a file that can't be read, or a wrong option, exits with 2" with scenarios
   })
 }
 
-const with_gone_dishes = """
-  >OY 2026-01-04
-  OY>A 2026-01-20 x2
-  A.2>B 2026-02-01 iso
-  B>C 2026-02-14 x2
-  C.1>D 2026-03-01 x2
-  D.2>E 2026-03-12 iso
-  D.2>F 2026-03-12
-  !D.1 2026-03-09  # green mold at the rim
-  ~OY 2026-01-20
-  ~A.2 2026-02-10  # used for grain
-  ~C.1 2026-03-01
-  ~D.1-2 2026-03-12
-  ~B 2026-03-20
-
-  """
-
 test "the tree says which dishes are gone" with scenarios {
-  stdout = """
+  expect_printed("", oyster_and_gone, """
     OY  2026-01-04  gone 2026-01-20
     ├─ A.1  2026-01-20
     └─ A.2  2026-01-20  gone 2026-02-10
@@ -102,7 +87,7 @@ test "the tree says which dishes are gone" with scenarios {
           │     └─ F  2026-03-12  SUSPECT (finding 1 in D.1)
           └─ C.2  2026-02-14
 
-    Finding 1 (line 8): D.1 was found contaminated on 2026-03-09
+    Finding 1 (line 9): D.1 was found contaminated on 2026-03-09
       Note: green mold at the rim
       Reaches back to: C.1, made from the clean isolation B
       Suspect: C.1, D.2, F
@@ -110,10 +95,7 @@ test "the tree says which dishes are gone" with scenarios {
 
     10 dishes: 1 contaminated, 3 suspect, 6 not flagged
 
-    """
-  with_labels("", () => {
-    expect run_command("", input: with_gone_dishes) == CommandResult { stdout }
-  })
+    """)
 }
 
 test "a mistake about a gone dish is reported like any other" with scenarios {
@@ -139,13 +121,6 @@ test "a mistake about a gone dish is reported like any other" with scenarios {
   })
 }
 
-fn expect_shelf(labels: Str, stdout: Str) {
-  with_labels(labels, () => {
-    expect run_command("--shelf", input: labels) == CommandResult { stdout }
-    expect run_command("--shelf labels.txt") == CommandResult { stdout }
-  })
-}
-
 test "the shelf has each dish that isn't gone, under the first heading that fits" with scenarios {
   labels = """
     >B2-5 2026-01-01
@@ -157,7 +132,7 @@ test "the shelf has each dish that isn't gone, under the first heading that fits
     ~ K.1-1 2026-01-13
 
     """
-  expect_shelf(labels, """
+  expect_printed("--shelf", labels, """
     Contaminated
       K.3  2026-01-08  CONTAMINATED (finding 1)  SUSPECT (finding 2 in K.1)
 
@@ -177,7 +152,7 @@ test "the shelf has each dish that isn't gone, under the first heading that fits
 }
 
 test "a dish is watched if it has a contaminated dish's last isolation" with scenarios {
-  expect_shelf(with_gone_dishes, """
+  expect_printed("--shelf", oyster_and_gone, """
     Suspect
       F  2026-03-12  SUSPECT (finding 1 in D.1)
 
@@ -188,7 +163,7 @@ test "a dish is watched if it has a contaminated dish's last isolation" with sce
       A.1  2026-01-20
       E  2026-03-12  clean isolation
 
-    Finding 1 (line 8): D.1 was found contaminated on 2026-03-09
+    Finding 1 (line 9): D.1 was found contaminated on 2026-03-09
       Note: green mold at the rim
 
     4 dishes on the shelf: 0 contaminated, 1 suspect, 3 not flagged
@@ -210,7 +185,7 @@ test "so is the isolation itself, and only the findings that rows name are print
     ~LM 2026-01-04
 
     """
-  expect_shelf(labels, """
+  expect_printed("--shelf", labels, """
     Not flagged, but watch
       A  2026-01-04  clean isolation  watch (finding 2 in B.2, finding 3 in B.1)
       B.3  2026-01-10  watch (finding 2 in B.2, finding 3 in B.1)
@@ -244,7 +219,7 @@ const watch_for_five =
 
 test "failed isolations put their parent and their batch mates on watch" with scenarios {
   labels = ">A 2026-01-01 iso\nA>B 2026-01-02 x6 iso\n{five_findings}~B.1-5 2026-01-05\n"
-  expect_shelf(labels, """
+  expect_printed("--shelf", labels, """
     Not flagged, but watch
       A  2026-01-01  clean isolation  {watch_for_five}
       B.6  2026-01-02  clean isolation  {watch_for_five}
@@ -275,7 +250,7 @@ test "a contaminated founder puts its batch mates on watch, up to any isolation"
     !K 2026-01-12
 
     """
-  expect_shelf(labels, """
+  expect_printed("--shelf", labels, """
     Contaminated
       SP.1  2026-01-02  CONTAMINATED (finding 1)
       K  2026-01-09  CONTAMINATED (finding 2)
@@ -319,7 +294,7 @@ const failed_isolation = """
   """
 
 test "a watch covers every dish with the parent's start, or a batch mate's" with scenarios {
-  expect_shelf(failed_isolation, """
+  expect_printed("--shelf", failed_isolation, """
     Contaminated
       B.1  2026-01-20  clean isolation  CONTAMINATED (finding 1)
 
@@ -373,44 +348,11 @@ test "the whole tree shows no watch" with scenarios {
 
 test "an empty shelf has only its totals" with scenarios {
   labels = each("", ">A 2026-01-04 x12\n~A.1-12 2026-01-04\n!A.7 2026-01-09\n")
-  expect_shelf(labels, "0 dishes on the shelf: 0 contaminated, 0 suspect, 0 not flagged\n")
-}
-
-const one_strain = """
-  >OY 2026-01-04
-  OY>A 2026-01-20 x2
-  A.2>B 2026-02-01 iso
-  B>C 2026-02-14 x2
-  C.1>D 2026-03-01 x2
-  D.2>E 2026-03-12 iso
-  D.2>F 2026-03-12
-  !D.1 2026-03-09  # green mold at the rim
-
-  """
-
-const two_strains = """
-  >LM 2026-01-02
-  LM>M 2026-01-16 x2
-  !M.2 2026-01-22  # yeast
-  >OY 2026-01-04
-  OY>A 2026-01-20 x2
-  A.2>B 2026-02-01 iso
-  B>C 2026-02-14 x2
-  C.1>D 2026-03-01 x2
-  D.2>E 2026-03-12 iso
-  D.2>F 2026-03-12
-  !D.1 2026-03-09  # green mold at the rim
-  ~C.1 2026-03-01
-  ~D.1-2 2026-03-12
-  ~B 2026-03-20
-
-  """
-
-fn expect_printed(arguments: Str, labels: Str, stdout: Str) {
-  with_labels(labels, () => {
-    expect run_command(arguments, input: labels) == CommandResult { stdout }
-    expect run_command("{arguments} labels.txt") == CommandResult { stdout }
-  })
+  expect_printed(
+    "--shelf",
+    labels,
+    "0 dishes on the shelf: 0 contaminated, 0 suspect, 0 not flagged\n",
+  )
 }
 
 test "--from covers a dish, even a gone one, and all of its descendants" with scenarios {
@@ -423,7 +365,7 @@ test "--from covers a dish, even a gone one, and all of its descendants" with sc
     │     └─ F  2026-03-12  SUSPECT (finding 2 in D.1)
     └─ C.2  2026-02-14  watch (finding 2 in D.1)
 
-    Finding 2 (line 11): D.1 was found contaminated on 2026-03-09
+    Finding 2 (line 12): D.1 was found contaminated on 2026-03-09
       Note: green mold at the rim
       Reaches back to: C.1, made from the clean isolation B
       Suspect: C.1, D.2, F
@@ -460,7 +402,7 @@ test "a tree from one dish says that its batch mates went bad" with scenarios {
 }
 
 test "it has the evidence for a flag from a dish that's left out" with scenarios {
-  expect_printed("--from D.2", example.utf8_lossy(), """
+  expect_printed("--from D.2", oyster, """
     D.2  2026-03-01  SUSPECT (finding 1 in D.1)
     ├─ E  2026-03-12  clean isolation
     └─ F  2026-03-12  SUSPECT (finding 1 in D.1)
@@ -498,10 +440,10 @@ test "it has each finding that a row names once, by number, and no other" with s
 }
 
 test "a finding's section is whole, even where it names dishes that are left out" with scenarios {
-  expect_printed("--from D.1", one_strain, """
+  expect_printed("--from D.1", oyster, """
     D.1  2026-03-01  CONTAMINATED (finding 1)
 
-    Finding 1 (line 8): D.1 was found contaminated on 2026-03-09
+    Finding 1 (line 9): D.1 was found contaminated on 2026-03-09
       Note: green mold at the rim
       Reaches back to: C.1, made from the clean isolation B
       Suspect: C.1, D.2, F
@@ -552,7 +494,7 @@ test "--from and --shelf go together, in either order" with scenarios {
       A.2  2026-01-20
       E  2026-03-12  clean isolation
 
-    Finding 2 (line 11): D.1 was found contaminated on 2026-03-09
+    Finding 2 (line 12): D.1 was found contaminated on 2026-03-09
       Note: green mold at the rim
 
     6 dishes on the shelf: 0 contaminated, 1 suspect, 5 not flagged
@@ -589,8 +531,8 @@ test "a name that isn't just as the tree prints it exits with 2" with scenarios 
   name = each("C", "C.1-2", "C.1-1", "C.01", "C.3", "B.1", "b", "O", " B", "B and C", "", "Ö")
   refused = CommandResult { exit_code: 2, stderr: "lineage: no dish is named {name}\n" }
   with_labels("", () => {
-    expect run_command("--from '{name}'", input: one_strain) == refused
-    expect run_command("--from '{name}' --shelf", input: one_strain) == refused
+    expect run_command("--from '{name}'", input: oyster) == refused
+    expect run_command("--from '{name}' --shelf", input: oyster) == refused
     expect run_command("--from '{name}'") == refused
   })
 }

@@ -1,13 +1,8 @@
-import ./linking
-import ./notation
+import server/scenarios
+import ./main { expect_printed }
 
-fn report_of(file: Str, from: Str = "") -> Text {
-  lineage = linking.link(notation.read(file))
-  write(lineage, lineage.find_dish(from))
-}
-
-test "a dish names every finding that reaches it, in the order of the file" {
-  file = """
+test "a dish names every finding that reaches it, in the order of the file" with scenarios {
+  labels = """
     >A 2026-01-01
     A>B 2026-01-02 iso
     B>C 2026-01-03
@@ -16,7 +11,7 @@ test "a dish names every finding that reaches it, in the order of the file" {
     !C 2026-01-08 # a second look
     !A 2026-01-01
     """
-  expect report_of(file) == """
+  expect_printed("", labels, """
     A  2026-01-01  CONTAMINATED (finding 4)
     └─ B  2026-01-02  clean isolation  CONTAMINATED (finding 2)
        └─ C  2026-01-03  CONTAMINATED (finding 1, finding 3)  SUSPECT (finding 2 in B)
@@ -38,11 +33,19 @@ test "a dish names every finding that reaches it, in the order of the file" {
 
     3 dishes: 3 contaminated, 0 suspect, 0 not flagged
 
-    """
+    """)
 }
 
-test "a long list of suspects is wrapped" {
-  expect report_of(">A 2026-01-01\nA>Plate 2026-01-02 x9\n!A 2026-01-03").ends_with("""
+test "a long list of suspects is wrapped" with scenarios {
+  rows = List.filled_by(9, index => "Plate.{index + 1}  2026-01-02  SUSPECT (finding 1 in A)")
+  labels = ">A 2026-01-01\nA>Plate 2026-01-02 x9\n!A 2026-01-03"
+  expect_printed("", labels, """
+    A  2026-01-01  CONTAMINATED (finding 1)
+    ├─ {rows[..8].join("\n├─ ")}
+    └─ {rows[8]}
+
+    Finding 1 (line 3): A was found contaminated on 2026-01-03
+      Reaches back to: A, a founder
       Suspect: Plate.1, Plate.2, Plate.3, Plate.4, Plate.5, Plate.6, Plate.7,
         Plate.8, Plate.9
 
@@ -51,8 +54,10 @@ test "a long list of suspects is wrapped" {
     """)
 }
 
-test "a row says that a dish is gone after its isolation mark, and before its flags" {
-  expect report_of(">A 2026-01-01 iso\n~A 2026-01-02 # used for grain\n!A 2026-01-03") == """
+test "a row says that a dish is gone after its isolation mark, and before its flags"
+    with scenarios {
+  labels = ">A 2026-01-01 iso\n~A 2026-01-02 # used for grain\n!A 2026-01-03"
+  expect_printed("", labels, """
     A  2026-01-01  clean isolation  gone 2026-01-02  CONTAMINATED (finding 1)
 
     Finding 1 (line 3): A was found contaminated on 2026-01-03
@@ -60,15 +65,17 @@ test "a row says that a dish is gone after its isolation mark, and before its fl
 
     1 dish: 1 contaminated, 0 suspect, 0 not flagged
 
-    """
+    """)
 }
 
-test "a finding in an ancestor, a sibling or a cousin still flags the covered dishes" {
+test "a finding in an ancestor, a sibling or a cousin still flags the covered dishes"
+    with scenarios {
   (found, suspects) =
     each(("A", "B.1, C, B.2, D"), ("B.1", "A, C, B.2, D"), ("C", "A, B.1, B.2, D"))
 
-  file = ">A 2026-01-01\nA>B 2026-01-02 x2\nB.1>C 2026-01-03\nB.2>D 2026-01-03\n!{found} 2026-01-04"
-  expect report_of(file, from: "B.2") == """
+  labels =
+    ">A 2026-01-01\nA>B 2026-01-02 x2\nB.1>C 2026-01-03\nB.2>D 2026-01-03\n!{found} 2026-01-04"
+  expect_printed("--from B.2", labels, """
     B.2  2026-01-02  SUSPECT (finding 1 in {found})
     └─ D  2026-01-03  SUSPECT (finding 1 in {found})
 
@@ -78,16 +85,11 @@ test "a finding in an ancestor, a sibling or a cousin still flags the covered di
 
     2 dishes: 0 contaminated, 2 suspect, 0 not flagged
 
-    """
+    """)
 }
 
-fn shelf_of(file: Str, from: Str = "") -> Text {
-  lineage = linking.link(notation.read(file))
-  write_shelf(lineage, lineage.find_dish(from))
-}
-
-test "a flagged dish isn't watched, and nor is another isolation of the same batch" {
-  file = """
+test "a flagged dish isn't watched, and nor is another isolation of the same batch" with scenarios {
+  labels = """
     >A 2026-01-01 x2 iso
     A.1>B 2026-01-02 x2
     B.1>C 2026-01-03
@@ -97,7 +99,7 @@ test "a flagged dish isn't watched, and nor is another isolation of the same bat
     ~B.2 2026-01-05
     ~C 2026-01-05
     """
-  expect shelf_of(file) == """
+  expect_printed("--shelf", labels, """
     Suspect
       B.1  2026-01-02  SUSPECT (finding 1 in C)
 
@@ -108,11 +110,13 @@ test "a flagged dish isn't watched, and nor is another isolation of the same bat
 
     2 dishes on the shelf: 0 contaminated, 1 suspect, 1 not flagged
 
-    """
+    """)
 }
 
-test "a finding in a newer isolation puts the older one on watch, even once it's gone" {
-  expect shelf_of(">A 2026-01-01 iso\nA>B 2026-01-02 iso\n!B 2026-01-03\n~B 2026-01-03") == """
+test "a finding in a newer isolation puts the older one on watch, even once it's gone"
+    with scenarios {
+  labels = ">A 2026-01-01 iso\nA>B 2026-01-02 iso\n!B 2026-01-03\n~B 2026-01-03"
+  expect_printed("--shelf", labels, """
     Not flagged, but watch
       A  2026-01-01  clean isolation  watch (finding 1 in B)
 
@@ -120,16 +124,16 @@ test "a finding in a newer isolation puts the older one on watch, even once it's
 
     1 dish on the shelf: 0 contaminated, 0 suspect, 1 not flagged
 
-    """
+    """)
 }
 
-test "a dish is off the shelf even if the day that it's gone is far in the future" {
-  expect shelf_of(">A 2026-01-01\n!A 2026-01-05\n~A 9999-12-31")
-    == "0 dishes on the shelf: 0 contaminated, 0 suspect, 0 not flagged\n"
+test "a dish is off the shelf even if the day that it's gone is far in the future" with scenarios {
+  stdout = "0 dishes on the shelf: 0 contaminated, 0 suspect, 0 not flagged\n"
+  expect_printed("--shelf", ">A 2026-01-01\n!A 2026-01-05\n~A 9999-12-31", stdout)
 }
 
-test "a watch names each finding once and by number, whichever way it's near" {
-  file = """
+test "a watch names each finding once and by number, whichever way it's near" with scenarios {
+  labels = """
     >A 2026-01-01 x2 iso
     A.1>B 2026-01-02
     A.1>C 2026-01-02 iso
@@ -139,18 +143,38 @@ test "a watch names each finding once and by number, whichever way it's near" {
     !A.2 2026-01-04
     """
   watch = "watch (finding 1 in B, finding 2 in A.2, finding 3 in C, finding 4 in A.2)"
-  expect shelf_of(file).contains("\n  A.1  2026-01-01  clean isolation  {watch}\n")
+  expect_printed("--shelf", labels, """
+    Contaminated
+      B  2026-01-02  CONTAMINATED (finding 1)
+      C  2026-01-02  clean isolation  CONTAMINATED (finding 3)
+      A.2  2026-01-01  clean isolation  CONTAMINATED (finding 2, finding 4)
+
+    Not flagged, but watch
+      A.1  2026-01-01  clean isolation  {watch}
+
+    Finding 1 (line 4): B was found contaminated on 2026-01-03
+
+    Finding 2 (line 5): A.2 was found contaminated on 2026-01-03
+
+    Finding 3 (line 6): C was found contaminated on 2026-01-03
+
+    Finding 4 (line 7): A.2 was found contaminated on 2026-01-04
+
+    4 dishes on the shelf: 3 contaminated, 0 suspect, 1 not flagged
+
+    """)
 }
 
-test "the shelf has each finding that its rows name, even in a dish that isn't covered" {
-  file = """
+test "the shelf has each finding that its rows name, even in a dish that isn't covered"
+    with scenarios {
+  labels = """
     >A 2026-01-01 iso
     A>B 2026-01-02 x2
     >Other 2026-01-02
     !Other 2026-01-03
     !B.1 2026-01-04 # yeast
     """
-  expect shelf_of(file, from: "B.2") == """
+  expect_printed("--shelf --from B.2", labels, """
     Not flagged, but watch
       B.2  2026-01-02  watch (finding 2 in B.1)
 
@@ -159,5 +183,5 @@ test "the shelf has each finding that its rows name, even in a dish that isn't c
 
     1 dish on the shelf: 0 contaminated, 0 suspect, 1 not flagged
 
-    """
+    """)
 }

@@ -19,3 +19,20 @@ pub const two_strains: Text = """
   ~B 2026-03-20
 
   """
+
+// One of a batch of three isolations is contaminated.
+pub const failed_isolation = """
+  >R 2026-01-01
+  R>A 2026-01-05 iso
+  A>P 2026-01-12 x2
+  P.1>Q 2026-01-20
+  P.1>B 2026-01-20 x3 iso
+  P.1>S 2026-01-20 iso
+  B.1>C 2026-01-27
+  B.2>D 2026-01-27
+  B.2>E 2026-01-27 iso
+  ~P.1 2026-01-20
+  ~B.2 2026-01-27
+  !B.1 2026-01-30  # wet spot
+
+  """

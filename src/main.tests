@@ -73,8 +73,21 @@ test "every problem is printed once, in order, and counted" with scenarios {
   })
 }
 
-test "a mistake about a gone dish is reported like any other" with scenarios {
+test "a mistake is reported in the same way for the tree and the shelf" with scenarios {
+  cycle = "A (line 2) comes from C (line 4) comes from B.2 (line 3) comes from A"
   (labels, problem) = each(
+    (
+      "C>Tail 2026-01-04\nC>A 2026-01-04\nA>B 2026-01-04 x2\nB.2>C 2026-01-04\n",
+      "2:3: circular ancestry: {cycle}",
+    ),
+    (
+      ">A 2026-01-04\nB 2026-01-05\n",
+      "2:3: malformed label: expected PARENT>NAME, or >NAME for a founder, but found '2026-01-05'",
+    ),
+    (
+      ">A 2026-01-04\nA>B 2026-01-05 x2\nA>B 2026-01-06\n",
+      "3:3: duplicate name: B is already made on line 2",
+    ),
     (
       ">A 2026-01-04\nA>B 2026-01-21\n~A 2026-01-20\n",
       "2:1: impossible date: A is gone on 2026-01-20 (line 3), which is before 2026-01-21",
@@ -122,4 +135,15 @@ test "a dish whose name looks like an option can be chosen" with scenarios {
   name = each("-A", "-h", "--", "--shelf")
   stdout = "{name}  2026-01-05\n\n1 dish: 0 contaminated, 0 suspect, 1 not flagged\n"
   expect_printed("--from {name}", ">A 2026-01-04\nA>{name} 2026-01-05\n", stdout)
+}
+
+test "if --from is given twice, the last one counts" with scenarios {
+  labels = ">A 2026-01-04\nA>-B 2026-01-05\n-B>C 2026-01-06\n"
+  expect_printed("--from A --from -B", labels, """
+    -B  2026-01-05
+    └─ C  2026-01-06
+
+    2 dishes: 0 contaminated, 0 suspect, 2 not flagged
+
+    """)
 }

@@ -7,6 +7,30 @@ test "the tree of examples/oyster.txt is examples/oyster.out" with scenarios {
   expect_printed("", oyster, oyster_tree)
 }
 
+test "founders and siblings are by date, and then in the order of the file" with scenarios {
+  lines = [
+    "\u{feff}B>Z 2026-02-01",
+    "B>Y 2026-01-20 iso x002",
+    "B>M 2026-02-01",
+    "",
+    "> B\t2026-01-20  # the same day as Y",
+    ">Old 2025-12-31",
+  ]
+  labels = lines.join("\r\n") + "\r\n"
+  expect_printed("", labels, """
+    Old  2025-12-31
+
+    B  2026-01-20
+    ├─ Y.1  2026-01-20  clean isolation
+    ├─ Y.2  2026-01-20  clean isolation
+    ├─ Z  2026-02-01
+    └─ M  2026-02-01
+
+    6 dishes: 0 contaminated, 0 suspect, 6 not flagged
+
+    """)
+}
+
 test "a dish names every finding that reaches it, in the order of the file" with scenarios {
   labels = """
     >A 2026-01-01
@@ -80,6 +104,41 @@ test "a row says that a dish is gone after its isolation mark, and before its fl
     """)
 }
 
+test "each finding has its own section, which lists dishes made before and after it"
+    with scenarios {
+  labels = """
+    >A 2026-01-01
+    A>Early 2026-01-02 iso
+    A>B 2026-01-03
+    !B 2026-01-09  # photo #3
+    !B 2026-01-05
+    B>Late 2026-02-01
+    B>Saved 2026-02-01 iso
+
+    """
+  expect_printed("", labels, """
+    A  2026-01-01  SUSPECT (finding 1 in B, finding 2 in B)
+    ├─ Early  2026-01-02  clean isolation
+    └─ B  2026-01-03  CONTAMINATED (finding 1, finding 2)
+       ├─ Late  2026-02-01  SUSPECT (finding 1 in B, finding 2 in B)
+       └─ Saved  2026-02-01  clean isolation
+
+    Finding 1 (line 4): B was found contaminated on 2026-01-09
+      Note: photo #3
+      Reaches back to: A, a founder
+      Suspect: A, Late
+      Stops at clean isolations: Early, Saved
+
+    Finding 2 (line 5): B was found contaminated on 2026-01-05
+      Reaches back to: A, a founder
+      Suspect: A, Late
+      Stops at clean isolations: Early, Saved
+
+    5 dishes: 1 contaminated, 2 suspect, 2 not flagged
+
+    """)
+}
+
 test "a long list of suspects is wrapped" with scenarios {
   rows = List.filled_by(9, index => "Plate.{index + 1}  2026-01-02  SUSPECT (finding 1 in A)")
   labels = ">A 2026-01-01\nA>Plate 2026-01-02 x9\n!A 2026-01-03"
@@ -94,6 +153,48 @@ test "a long list of suspects is wrapped" with scenarios {
         Plate.8, Plate.9
 
     10 dishes: 1 contaminated, 9 suspect, 0 not flagged
+
+    """)
+}
+
+test "a finding reaches back from a continued section" with scenarios {
+  var labels = ">G0 2026-01-01\n"
+  for n in 1..=10 {
+    labels.add("G{n - 1}>G{n} 2026-01-{(n + 1).zero_pad(2)}{if n == 8 { " iso" } else { "" }}\n")
+  }
+
+  labels.add("G10>Plate 2026-01-12 x9\n!Plate.4 2026-01-20\n")
+  expect_printed("", labels, """
+    G0  2026-01-01
+    └─ G1  2026-01-02
+       └─ G2  2026-01-03
+          └─ G3  2026-01-04
+             └─ G4  2026-01-05
+                └─ G5  2026-01-06
+                   └─ G6  2026-01-07
+                      └─ G7  2026-01-08
+                         └─ G8  2026-01-09  clean isolation
+                            └─ G9  2026-01-10  SUSPECT (finding 1 in Plate.4)
+                               └─ G10  2026-01-11  SUSPECT (finding 1 in Plate.4)
+                                  └─ (continued below)
+
+    G10, continued
+    ├─ Plate.1  2026-01-12  SUSPECT (finding 1 in Plate.4)
+    ├─ Plate.2  2026-01-12  SUSPECT (finding 1 in Plate.4)
+    ├─ Plate.3  2026-01-12  SUSPECT (finding 1 in Plate.4)
+    ├─ Plate.4  2026-01-12  CONTAMINATED (finding 1)
+    ├─ Plate.5  2026-01-12  SUSPECT (finding 1 in Plate.4)
+    ├─ Plate.6  2026-01-12  SUSPECT (finding 1 in Plate.4)
+    ├─ Plate.7  2026-01-12  SUSPECT (finding 1 in Plate.4)
+    ├─ Plate.8  2026-01-12  SUSPECT (finding 1 in Plate.4)
+    └─ Plate.9  2026-01-12  SUSPECT (finding 1 in Plate.4)
+
+    Finding 1 (line 13): Plate.4 was found contaminated on 2026-01-20
+      Reaches back to: G9, made from the clean isolation G8
+      Suspect: G9, G10, Plate.1, Plate.2, Plate.3, Plate.5, Plate.6, Plate.7,
+        Plate.8, Plate.9
+
+    20 dishes: 1 contaminated, 10 suspect, 9 not flagged
 
     """)
 }

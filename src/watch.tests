@@ -230,6 +230,36 @@ test "a watch names each finding once and by number, whichever way it's near" wi
     """)
 }
 
+test "a watch keeps the findings in dishes that are gone" with scenarios {
+  labels = """
+    >A 2026-01-01 x2 iso
+    A.1>B 2026-01-02
+    A.1>C 2026-01-02 iso
+    !B 2026-01-03
+    !A.2 2026-01-03
+    !C 2026-01-03
+    ~B 2026-01-03
+    ~C 9999-12-31
+
+    """
+  expect_printed("--shelf", labels, """
+    Contaminated
+      A.2  2026-01-01  clean isolation  CONTAMINATED (finding 2)
+
+    Not flagged, but watch
+      A.1  2026-01-01  clean isolation  watch (finding 1 in B, finding 2 in A.2, finding 3 in C)
+
+    Finding 1 (line 4): B was found contaminated on 2026-01-03
+
+    Finding 2 (line 5): A.2 was found contaminated on 2026-01-03
+
+    Finding 3 (line 6): C was found contaminated on 2026-01-03
+
+    2 dishes on the shelf: 1 contaminated, 0 suspect, 1 not flagged
+
+    """)
+}
+
 test "the whole tree shows no watch" with scenarios {
   expect_printed("", failed_isolation, """
     R  2026-01-01

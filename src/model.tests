@@ -21,14 +21,14 @@ test "the tree and the shelf are the model's, in any order of labels" (
 }
 
 test "the reports are the model's when some of the dishes are gone" (steps: List<Step>, seed: u64) {
-  expect_same_report(sample_of(steps, seed).file_with_removals(seed))
+  expect_same_report(sample_of(steps, seed).file_with_removals())
 }
 
 test "the reports are the model's for deep or broad families with few findings" {
   seed = u64(each(0..30))
   sample = sample_of(large_family(seed, each(4, 100)), seed)
   expect_same_report(sample.file())
-  expect_same_report(sample.file_with_removals(seed))
+  expect_same_report(sample.file_with_removals())
 }
 
 test "the reports are the model's for the largest batch, whose tenth dish follows its ninth" {
@@ -52,15 +52,14 @@ test "the reports from any one dish are the model's" (
   first: Step,
   steps: List<Step>,
   seed: u64,
-  chosen: u8,
+  choice: u8,
 ) {
   sample = sample_of([first] + steps, seed)
-  from = sample.dishes[Int(chosen) % sample.dishes.size].name
-  expect_same_report(sample.file_with_removals(seed), from)
+  expect_same_report(sample.file_with_removals(), sample.choose_dish(choice))
 }
 
 test "the reports from a dish of a deep or broad family are the model's" {
   seed = u64(each(0..8))
   sample = sample_of(large_family(seed, each(4, 100)), seed)
-  expect_same_report(sample.file_with_removals(seed), sample.dishes[each(2, 7, 20, 60)].name)
+  expect_same_report(sample.file_with_removals(), sample.dishes[each(2, 7, 20, 60)].name)
 }

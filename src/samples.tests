@@ -20,11 +20,19 @@ const dates: List<Text> = [
 
 pub fn date(day: Int) -> Str { dates[min(day, dates.size - 1)] }
 
+// Every name begins with this letter. No other word of a report has it, so a test can find where a
+// row's name begins without knowing how branches are drawn.
+pub const initial = "P"
+
+// `day` is a position in `dates`.
 pub data SampleDish { name: Text, day: Int, parent: Text? }
-pub data Sample { dishes: List<SampleDish> = [], labels: List<Text> = [] }
+
+// A file's transfers and findings, and the dishes that they make. The seed decides the order of the
+// labels, and which dishes are gone.
+pub data Sample { seed: u64, dishes: List<SampleDish> = [], labels: List<Text> = [] }
 
 fn Sample.add(edit self, step: Step) {
-  name = "P{@labels.size}"
+  name = "{initial}{@labels.size}"
   count = @dishes.size
   parent: SampleDish? = match step.kind {
     _ if count == 0 => none
@@ -52,7 +60,7 @@ fn Sample.add(edit self, step: Step) {
 }
 
 pub fn sample_of(steps: [Step], seed: u64) -> Sample {
-  var sample = Sample {}, shuffler = random.new(seed)
+  var sample = Sample { seed }, shuffler = random.new(seed)
   for step in steps { sample.add(step) }
   shuffler.shuffle(edit sample.labels)
   sample
@@ -62,8 +70,8 @@ pub fn Sample.file(self) -> Text { @labels.join("\n") }
 
 // Says that about half of the dishes are gone, some by ranges, on or after the day of their last
 // use.
-pub fn Sample.removals(self, seed: u64) -> List<Text> {
-  var rng = random.new(seed), labels = List<Text>()
+fn Sample.removals(self) -> List<Text> {
+  var rng = random.new(@seed), labels = List<Text>()
   for batch in @dishes.chunks_by(dish => dish.name.cut('.').0) {
     var first = 0
     while first < batch.size {
@@ -86,10 +94,31 @@ fn Sample.last_use(self, dishes: [SampleDish]) -> Int {
   children.map(child => child.day).max() else dishes[0].day
 }
 
-pub fn Sample.file_with_removals(self, seed: u64) -> Text {
-  var labels = @labels + @removals(seed), shuffler = random.new(seed)
+pub fn Sample.file_with_removals(self) -> Text {
+  var labels = @labels + @removals(), shuffler = random.new(@seed)
   shuffler.shuffle(edit labels)
   labels.join("\n")
+}
+
+// Each finding has the same line and number here as in `file`.
+pub fn Sample.file_with_removals_last(self) -> Text { (@labels + @removals()).join("\n") }
+
+// A name for --from. This is none only if there are no dishes.
+pub fn Sample.choose_dish(self, choice: u8) -> Text? {
+  if @dishes.is_empty() { none } else { @dishes[Int(choice) % @dishes.size].name }
+}
+
+pub fn Sample.contaminated(self) -> List<SampleDish> {
+  @dishes.filter(dish => @labels.any(label => label.starts_with("!{dish.name} ")))
+}
+
+pub fn Sample.descends(self, name: Text?, ancestor: Str) -> Bool {
+  dish = @dishes.first_where(dish => dish.name == name) else return false
+  dish.name == ancestor or @descends(dish.parent, ancestor)
+}
+
+pub fn SampleDish.is_parent_or_mate_of(self, other: SampleDish) -> Bool {
+  other.parent == @name or other.name.cut('.').0 == @name.cut('.').0
 }
 
 // Generated lists are too short, and have too many findings, to make families like these. Each
@@ -103,13 +132,4 @@ pub fn large_family(seed: u64, breadth: Int) -> List<Step> {
     batch_size: if rng.below(4) == 0 { 2 } else { none },
     findings: if rng.below(20) == 0 { [rng.below(4)] } else { [] },
   })
-}
-
-pub fn Sample.descends(self, name: Text?, ancestor: Str) -> Bool {
-  dish = @dishes.first_where(dish => dish.name == name) else return false
-  dish.name == ancestor or @descends(dish.parent, ancestor)
-}
-
-pub fn SampleDish.is_parent_or_mate_of(self, other: SampleDish) -> Bool {
-  other.parent == @name or other.name.cut('.').0 == @name.cut('.').0
 }

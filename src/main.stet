@@ -34,7 +34,7 @@ fn Options.find_top(self, lineage: Lineage) -> DishId? {
 }
 
 fn Options.write_report(self, lineage: Lineage, top: DishId?) -> Text {
-  if @shelf { report.write_shelf(lineage, top) } else { report.write(lineage, top) }
+  if @shelf { report.write_shelf(lineage, top) } else { report.write_tree(lineage, top) }
 }
 
 fn describe_problem(source: Str, problem: Problem) -> Text {
@@ -67,7 +67,7 @@ fn main() -> u8 {
             == if chosen.shelf {
               report.write_shelf(linked, chosen.named_dish(linked))
             } else {
-              report.write(linked, chosen.named_dish(linked))
+              report.write_tree(linked, chosen.named_dish(linked))
             }
       }
     }

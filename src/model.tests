@@ -9,7 +9,7 @@ import ./samples { Step, large_family, sample_of }
 pub fn expect_same_report(file: [u8], from: Text? = none) {
   (lineage, labels) = (linking.link(notation.read(file)), model_reader.read(file))
   top = from.map(name => lineage.find_dish(name) else panic("{name} is missing"))
-  expect report.write(lineage, top) == model_report.write(labels, from)
+  expect report.write_tree(lineage, top) == model_report.write(labels, from)
   expect report.write_shelf(lineage, top) == model_report.write_shelf(labels, from)
 }
 

@@ -10,7 +10,7 @@ import ./watch { Watch }
 const list_width = 76.0
 
 // Covers `top` and its descendants, or every dish if there's no top.
-pub fn write(lineage: Lineage, top: DishId? = none) -> Text {
+pub fn write_tree(lineage: Lineage, top: DishId? = none) -> Text {
   report = Report(lineage, top)
   var text = tree.draw(lineage, top, id => report.describe_tree_row(id))
   (suspects, stops) = (report.suspects(), report.stops())
@@ -25,7 +25,7 @@ pub fn write(lineage: Lineage, top: DishId? = none) -> Text {
 
 // Flags and watches come from the whole lineage, since a finding in a dish that isn't covered can
 // still reach one that is.
-type Report {
+pub type Report {
   lineage: read Lineage,
   suspicion: Suspicion,
   watch: Watch,

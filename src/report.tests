@@ -48,7 +48,7 @@ fn not_gone(rows: [Text]) -> List<Text> { rows.filter(row => not row.contains("g
 // Each dish's row without its branch and its date, in the order of the steps.
 fn printed_flags(steps: [Step], seed: u64) -> List<Text> {
   sample = sample_of(steps, seed)
-  text = write(lineage_of(sample.file()))
+  text = write_tree(lineage_of(sample.file()))
   sample.dishes.map(dish => {
     rest = text.cut_text("{dish.name}  {date(dish.day)}").1 else panic("{dish.name} is missing")
     "{dish.name}{rest.cut('\n').0}"
@@ -74,14 +74,14 @@ test "labels for gone dishes add their dates to the report, and change nothing e
   recipe: Recipe,
 ) {
   for_each_case(recipe, case => {
-    with_removals = write(lineage_of(case.sample.file_with_removals_last()))
-    expect without_gone_dates(with_removals) == write(lineage_of(case.sample.file()))
+    with_removals = write_tree(lineage_of(case.sample.file_with_removals_last()))
+    expect without_gone_dates(with_removals) == write_tree(lineage_of(case.sample.file()))
   })
 }
 
 test "the shelf has just the tree's rows that aren't gone" (recipe: Recipe) {
   for_each_case(recipe, case => {
-    in_tree = rows_without_watches(write(case.lineage))
+    in_tree = rows_without_watches(write_tree(case.lineage))
     expect in_tree.size == case.sample.dishes.size
     expect rows_without_watches(write_shelf(case.lineage)) == not_gone(in_tree)
   })
@@ -103,8 +103,8 @@ test "from a dish, the rows are the whole report's for it and its descendants, a
   recipe: Recipe,
 ) {
   for_each_case(recipe, case => {
-    rows = case.only_covered(rows_without_watches(write(case.lineage)))
-    expect rows_without_watches(write(case.lineage, case.top())) == rows
+    rows = case.only_covered(rows_without_watches(write_tree(case.lineage)))
+    expect rows_without_watches(write_tree(case.lineage, case.top())) == rows
     expect rows_without_watches(write_shelf(case.lineage, case.top())) == not_gone(rows)
   })
 }
@@ -116,7 +116,7 @@ test "no dish looks safer in a tree from one dish than on the whole shelf, even 
   for_each_case(recipe, case => {
     shelf = write_shelf(lineage_of(case.sample.file()))
     in_order = Case { ..case, lineage: lineage_of(case.sample.file_with_removals_last()) }
-    expect whole_rows(without_gone_dates(write(in_order.lineage, in_order.top())))
+    expect whole_rows(without_gone_dates(write_tree(in_order.lineage, in_order.top())))
       == case.only_covered(whole_rows(shelf))
   })
 }
@@ -133,7 +133,7 @@ test "every report prints each finding that its rows name, once and by number, a
 ) {
   for_each_case(recipe, case => {
     for top in [none, case.top()] {
-      for text in [write(case.lineage, top), write_shelf(case.lineage, top)] {
+      for text in [write_tree(case.lineage, top), write_shelf(case.lineage, top)] {
         rows = text.cut_text("Finding ").0
         expect numbers_after("Finding", text)
           == Set.of(numbers_after("finding", rows)).keys().sorted()

@@ -22,9 +22,9 @@ pub proof fn choosing_a_line_hides_no_doubt(
   finding: FindingId,
 ) {
   require id < lineage.dishes.size
-  claim if Shelf(lineage, top) returns line and Shelf(lineage, none) returns whole {
-    line.report.suspicion.flags[id] == whole.report.suspicion.flags[id]
-      and line.report.watched_for(id).has(finding) == whole.report.watched_for(id).has(finding)
+  claim if Report(lineage, top) returns line and Report(lineage, none) returns whole {
+    line.suspicion.flags[id] == whole.suspicion.flags[id]
+      and line.watched_for(id).has(finding) == whole.watched_for(id).has(finding)
       and line.heading_of(id) == whole.heading_of(id)
   }
 }

@@ -38,10 +38,21 @@ fn Report.new(lineage: Lineage, top: DishId?) -> Report {
   Report { lineage, suspicion: assessed, watch: Watch(lineage), top, covered }
 }
 
+fn Report.found_in(self, finding: FindingId) -> DishId { @lineage.findings[finding].dish }
+
 // A dish that's both contaminated and suspect counts as contaminated.
+type Status = contaminated | suspect | not_flagged
+
+fn Report.status_of(self, id: DishId) -> Status {
+  flags = @suspicion.flags[id]
+  if flags.is_empty() { return :not_flagged }
+  if flags.any(finding => @found_in(finding) == id) { :contaminated } else { :suspect }
+}
+
+// How many of a report's dishes have each status.
 type Totals { contaminated: Int = 0, suspect: Int = 0, not_flagged: Int = 0 }
 
-fn Report.found_in(self, finding: FindingId) -> DishId { @lineage.findings[finding].dish }
+fn Totals.count(self) -> Int { @contaminated + @suspect + @not_flagged }
 
 // The findings that a dish is watched for. A flagged dish isn't watched.
 fn Report.watched_for(self, id: DishId) -> List<FindingId> {
@@ -83,5 +94,3 @@ fn mark(edit marks: List<Bool>, findings: [FindingId]) {
 
   for finding in findings { marks[finding] = true }
 }
-
-fn Totals.count(self) -> Int { @contaminated + @suspect + @not_flagged }

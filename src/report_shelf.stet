@@ -25,15 +25,10 @@ fn Report.shelf_has(self, id: DishId) -> Bool { @covered[id] and @lineage.dishes
 fn Report.heading_of(self, id: DishId) -> Heading {
   claim result == @first_heading_that_fits(id)
 
-  flags = @suspicion.flags[id]
-  if flags.any(finding => @found_in(finding) == id) {
-    :contaminated
-  } else if not flags.is_empty() {
-    :suspect
-  } else if @watch.has_findings_near(id) {
-    :watched
-  } else {
-    :not_flagged
+  match @status_of(id) {
+    :contaminated => :contaminated
+    :suspect => :suspect
+    :not_flagged => if @watch.has_findings_near(id) { :watched } else { :not_flagged }
   }
 }
 
@@ -81,7 +76,7 @@ fn Report.describe_group(self, heading: Heading) -> Text {
   ids = @group(heading)
   if ids.is_empty() { return "" }
   var text = "{heading.title}\n"
-  for id in ids { text.add("  {@describe_dish(id)}{@describe_watch(id)}\n") }
+  for id in ids { text.add("  {@describe_row(id, shows_watch: true)}\n") }
 
   text + "\n"
 }

@@ -6,7 +6,9 @@ const list_width = 76.0
 // Covers `top` and its descendants, or every dish if there's no top.
 pub fn write_tree(lineage: Lineage, top: DishId? = none) -> Text {
   report = Report(lineage, top)
-  var text = tree.draw(lineage, top, id => report.describe_tree_row(id))
+
+  // The whole tree shows no watch, since the contaminated dishes are in it.
+  var text = tree.draw(lineage, top, id => report.describe_row(id, shows_watch: top is not none))
   (suspects, stops) = (report.suspects(), report.stops())
   for finding in report.findings_under_tree() {
     text.add(report.describe_finding(finding, suspects[finding], stops[finding]))
@@ -24,7 +26,9 @@ fn Report.findings_under_tree(self) -> List<FindingId> {
     result.has(finding) == any id in 0..@lineage.dishes.size { @covers(id) and @names(id, finding) }
   }
 
-  // In the whole tree, each finding is named in its own dish's row.
+  // This shortcut is for speed. The search would list every dish's watches, which grow with dishes
+  // times findings, and which the whole tree doesn't print. The answer is the same, since each
+  // finding is named in its own dish's row.
   if @top is none {
     return List.filled_by(@lineage.findings.size, finding => finding)
   }
@@ -39,34 +43,24 @@ fn Report.tree_totals(self) -> Totals {
     == ids.count(id => @covers(id) and @flags_of(id).size > 0 and not @is_contaminated(id))
   claim result.not_flagged == ids.count(id => @covers(id) and @flags_of(id).size == 0)
   claim result.contaminated + result.suspect + result.not_flagged == ids.count(id => @covers(id))
-  claim if @top is none {
-    result.contaminated + result.suspect + result.not_flagged == @lineage.dishes.size
-  }
 
   var totals = Totals {}
-  for id, flags in @suspicion.flags {
+  for id, is_covered in @covered {
     invariant totals.suspect == ids[..id].count(
       done => @covers(done) and @flags_of(done).size > 0 and not @is_contaminated(done)
     )
     invariant totals.not_flagged
       == ids[..id].count(done => @covers(done) and @flags_of(done).size == 0)
 
-    if not @covered[id] { continue }
-    if flags.is_empty() {
-      totals.not_flagged += 1
-    } else if flags.any(finding => @found_in(finding) == id) {
-      totals.contaminated += 1
-    } else {
-      totals.suspect += 1
+    if not is_covered { continue }
+    match @status_of(id) {
+      :contaminated => totals.contaminated += 1
+      :suspect => totals.suspect += 1
+      :not_flagged => totals.not_flagged += 1
     }
   }
 
   totals
-}
-
-// The whole tree shows no watch, since the contaminated dishes are in it.
-fn Report.describe_tree_row(self, id: DishId) -> Text {
-  if @top is none { @describe_dish(id) } else { @describe_dish(id) + @describe_watch(id) }
 }
 
 fn Report.describe_finding(self, id: FindingId, suspects: [DishId], stops: [DishId]) -> Text {

@@ -10,7 +10,7 @@ inline fn Report.cite(self, finding: FindingId) -> Text {
   "{title(finding)} in {@name(@found_in(finding))}"
 }
 
-fn Report.describe_dish(self, id: DishId) -> Text {
+fn Report.describe_row(self, id: DishId, shows_watch: Bool) -> Text {
   dish = @lineage.dishes[id]
   var own = List<Text>(), others = List<Text>()
   for finding in @suspicion.flags[id].sorted() {
@@ -22,12 +22,12 @@ fn Report.describe_dish(self, id: DishId) -> Text {
   if dish.gone is some(date) { row.add("  gone {date}") }
   if not own.is_empty() { row.add("  CONTAMINATED ({own.join(", ")})") }
   if not others.is_empty() { row.add("  SUSPECT ({others.join(", ")})") }
-  row
-}
+  if shows_watch {
+    watched = @watched_for(id).map(finding => @cite(finding))
+    if not watched.is_empty() { row.add("  watch ({watched.join(", ")})") }
+  }
 
-fn Report.describe_watch(self, id: DishId) -> Text {
-  findings = @watched_for(id).map(finding => @cite(finding))
-  if findings.is_empty() { "" } else { "  watch ({findings.join(", ")})" }
+  row
 }
 
 fn Report.introduce_finding(self, id: FindingId) -> Text {

@@ -13,8 +13,12 @@ pub data Dish {
   gone: Date?,  // The day that it was thrown out or used up.
 }
 
-// The name on the label that made it, which its batch mates share.
-pub fn Dish.label(self) -> Str { @name.cut('.').0 }
+// The name that it shares with its batch mates, or its own if it was made alone.
+pub fn Dish.batch_name(self) -> Str { @name.cut('.').0 }
+
+// A start is a clean isolation or a founder. No flag crosses into or out of its branch, and a watch
+// goes by the nearest start at or above a dish.
+pub spec fn Dish.is_start(self) -> Bool { @is_isolation or @parent is none }
 
 // A dish was found contaminated. The note may be empty.
 pub data Finding { dish: DishId, date: Date, line: Int, note: Text }
@@ -31,7 +35,7 @@ pub fn parents_come_first(dishes: [Dish]) -> Bool {
 pub spec fn batch_mates_agree(dishes: [Dish]) -> Bool {
   every dish in dishes {
     every mate in dishes {
-      if dish.label() == mate.label() {
+      if dish.batch_name() == mate.batch_name() {
         dish.parent == mate.parent and dish.is_isolation == mate.is_isolation
       }
     }

@@ -17,7 +17,7 @@ pub fn link(labels: Labels) -> Lineage {
   claim if succeeds { batch_mates_agree(result.dishes) }
 
   // Labels that have a mistake are refused, and no others are.
-  claim fails == (has_bad_label(labels) or has_circle(labels.transfers))
+  claim fails == (has_bad_label(labels) or has_cycle(labels.transfers))
 
   // Each mistake is reported where it is. Where a cycle is reported is only tested.
   claim if fails refused { reports_each_bad_label(refused.problems, labels) }
@@ -39,13 +39,13 @@ pub fn link(labels: Labels) -> Lineage {
 
   // The walk is proved, so it decides whether there's a cycle. The search only says where.
   walked = walk.depth_first(linker.parents(), linker.drafts.map(draft => draft.transfer.date))
-  has_cycle = walked.positions.has(none)
-  prove if problems.is_empty() { has_cycle == has_circle(labels.transfers) } by {
-    only_a_circle_is_left_out(linker, labels.transfers, walked)
+  is_any_left_out = walked.positions.has(none)
+  prove if problems.is_empty() { is_any_left_out == has_cycle(labels.transfers) } by {
+    only_a_cycle_is_left_out(linker, labels.transfers, walked)
   }
 
-  if has_cycle { problems += linker.cycle_problems() }
-  if has_cycle or not problems.is_empty() {
+  if is_any_left_out { problems += linker.cycle_problems() }
+  if is_any_left_out or not problems.is_empty() {
     fail Refused { problems: problems.sorted_by(each => (each.at.line, each.at.column)) }
   }
 
@@ -59,8 +59,7 @@ type Draft { name: Text, transfer: Transfer }
 type DraftId = Size
 
 type Linker {
-  // By the name on the label, which a batch's dishes share.
-  transfers: Map<Text, Transfer> = Map(),
+  transfers: Map<Text, Transfer> = Map(),  // By batch name.
   drafts: List<Draft> = [],
   ids: Map<Text, DraftId> = Map(),  // By the dish's own name.
 }
@@ -96,7 +95,7 @@ spec fn Linker.parent_ids(self) -> [DraftId?] {
 }
 
 // Each draft was made by a label whose name is taken.
-spec fn Linker.knows_each_label(self) -> Bool {
+spec fn Linker.knows_each_batch(self) -> Bool {
   every draft in @drafts {
     draft.transfer.makes(draft.name) and @transfers.has(draft.transfer.made.name)
   }
@@ -146,8 +145,8 @@ fn declare_all(transfers: [Transfer]) -> (Linker, List<Problem>) {
 }
 
 fn Linker.declare(edit self, transfer: Transfer) {
-  proved require @knows_each_label() and not @transfers.has(transfer.made.name)
-  claim @knows_each_label()
+  proved require @knows_each_batch() and not @transfers.has(transfer.made.name)
+  claim @knows_each_batch()
   claim @has_drafted(transfer)
   claim every other: Transfer {
     if (old self).has_drafted(other) { @has_drafted(other) }
@@ -186,12 +185,12 @@ fn Linker.add_drafts(edit self, names: [Text], transfer: Transfer) {
 }
 
 fn Linker.why_missing(self, name: Str) -> Text {
-  (label, _) = name.cut('.')
-  transfer = @transfers.get(label) else return "no valid label makes a dish named {name}"
+  (batch_name, _) = name.cut('.')
+  transfer = @transfers.get(batch_name) else return "no valid label makes a dish named {name}"
   made = match transfer.batch_size {
-    none => label
-    some(1) => "{label}.1"
-    some(size) => "{label}.1 to {label}.{size}"
+    none => batch_name
+    some(1) => "{batch_name}.1"
+    some(size) => "{batch_name}.1 to {batch_name}.{size}"
   }
 
   "no dish is named {name}, and line {transfer.made.at.line} makes {made}"

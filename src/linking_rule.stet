@@ -63,7 +63,7 @@ spec fn has_bad_label(labels: Labels) -> Bool {
 
 // Each of these dishes comes from one of them, so going back from them never ends. They may include
 // a cycle's descendants.
-spec fn is_circle(transfers: [Transfer], names: [Text]) -> Bool {
+spec fn contains_cycle(transfers: [Transfer], names: [Text]) -> Bool {
   names.size > 0 and every name in names { comes_from_one_of(transfers, name, names) }
 }
 
@@ -73,8 +73,8 @@ spec fn comes_from_one_of(transfers: [Transfer], name: Text, names: [Text]) -> B
   }
 }
 
-spec fn has_circle(transfers: [Transfer]) -> Bool {
-  any names: List<Text> { is_circle(transfers, names) }
+spec fn has_cycle(transfers: [Transfer]) -> Bool {
+  any names: List<Text> { contains_cycle(transfers, names) }
 }
 
 spec fn reports_each_bad_label(problems: [Problem], labels: Labels) -> Bool {
@@ -103,7 +103,7 @@ spec fn is_named(dishes: [Dish], id: DishId, mention: Mention) -> Bool {
 // The dish names this label, and has the name, date, isolation mark and parent that it gives.
 spec fn is_dish_of(dishes: [Dish], dish: Dish, label: Transfer) -> Bool {
   label.makes(dish.name)
-    and dish.label() == label.made.name
+    and dish.batch_name() == label.made.name
     and dish.date == label.date
     and dish.is_isolation == label.is_isolation
     and match label.parent {

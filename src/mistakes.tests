@@ -104,15 +104,15 @@ test "one mistake anywhere in a good file is refused, at its own line and column
   var rng = random.new(seed)
   SampleDish { name, day, .. } = sample.dishes[rng.below(sample.dishes.size)]
   (index, today, too_early) = (rng.below(sample.labels.size + 1), date(day), day_before(date(day)))
-  ring_size = 1 + rng.below(6)
-  ring = List.filled_by(ring_size, at => "R{(at + 1) % ring_size}>R{at} {today}").join("\n")
+  cycle_size = 1 + rng.below(6)
+  cycle = List.filled_by(cycle_size, at => "R{(at + 1) % cycle_size}>R{at} {today}").join("\n")
 
   expect_refused(sample, index, "{name}>New 2026-02-30", name.size + 6, "malformed label")
   expect_refused(sample, index, "  {name.lower_ascii()}>New {today}", 3, "missing parent")
   expect_refused(sample, index, "!{name.cut('.').0}.4 {today}", 2, "missing dish")
   expect_refused(sample, index, "{name}>New {too_early}", 1, "impossible date")
   expect_refused(sample, index, "! {name} {too_early}", 3, "impossible date")
-  expect_refused(sample, index, "{ring}\nR0>Tail {today}", 4, "circular ancestry")
+  expect_refused(sample, index, "{cycle}\nR0>Tail {today}", 4, "circular ancestry")
 
   made = name.cut('.').0
   original = sample.labels.find_where(label => label.contains(">{made} ")) else panic("it was made")

@@ -67,7 +67,8 @@ pub proof fn a_bad_dish_casts_doubt_on_its_batch(report: Report, finding: Findin
 
   require batch_mates_agree(lineage.dishes)
   require finding < lineage.findings.size, id < lineage.dishes.size
-  require lineage.dishes[id].label() == lineage.dishes[lineage.findings[finding].dish].label()
+  require lineage.dishes[id].batch_name()
+    == lineage.dishes[lineage.findings[finding].dish].batch_name()
 
   claim not report.group(:not_flagged).has(id)
 }

@@ -25,54 +25,52 @@ pub proof fn only_an_isolation_spares_a_parent(lineage: Lineage, id: DishId, fin
       or lineage.dishes[parent].is_isolation
   }
 
-  origin_is_at_a_barrier(lineage.dishes, lineage.findings[finding].dish)
+  only_an_isolation_stops_the_way_back(lineage.dishes, lineage.findings[finding].dish)
 }
 
-proof fn origin_is_at_a_barrier(dishes: [Dish], found: DishId) {
+proof fn only_an_isolation_stops_the_way_back(dishes: [Dish], found: DishId) {
   require parents_come_first(dishes), found < dishes.size
   decreases found
   claim if dishes[origin_of(dishes, found)].parent is some(parent) {
     dishes[origin_of(dishes, found)].is_isolation or dishes[parent].is_isolation
   }
 
-  if dishes[found].parent is some(parent) { origin_is_at_a_barrier(dishes, parent) }
+  if dishes[found].parent is some(parent) { only_an_isolation_stops_the_way_back(dishes, parent) }
 }
 
 // Nobody throws a dish out for a finding in another family, or beyond a clean isolation: a flagged
 // dish and the dish that was found are on the same side of every founder and isolation.
-pub proof fn no_flag_crosses_a_barrier(
+pub proof fn no_flag_crosses_a_start(
   lineage: Lineage,
-  barrier: DishId,
+  start: DishId,
   id: DishId,
   finding: FindingId,
 ) {
-  require barrier < lineage.dishes.size, id < lineage.dishes.size, finding < lineage.findings.size
-  require is_barrier(lineage.dishes[barrier])
+  require start < lineage.dishes.size, id < lineage.dishes.size, finding < lineage.findings.size
+  require lineage.dishes[start].is_start()
   claim if assess(lineage).flags[id].has(finding) {
-    descends(lineage.dishes, id, barrier)
-      == descends(lineage.dishes, lineage.findings[finding].dish, barrier)
+    descends(lineage.dishes, id, start)
+      == descends(lineage.dishes, lineage.findings[finding].dish, start)
   }
 
   spec found = lineage.findings[finding].dish
   spec origin = origin_of(lineage.dishes, found)
   origin_reaches_trace(lineage.dishes, found, found)
-  forward_keeps_its_side(lineage.dishes, barrier, origin, found)
+  forward_keeps_its_side(lineage.dishes, start, origin, found)
 
   // Both dishes are reached forward from the origin, so both are on its side.
-  forward_keeps_its_side(lineage.dishes, barrier, origin, id)
+  forward_keeps_its_side(lineage.dishes, start, origin, id)
 }
 
-spec fn is_barrier(dish: Dish) -> Bool { dish.is_isolation or dish.parent is none }
-
-proof fn forward_keeps_its_side(dishes: [Dish], barrier: DishId, from: Int, id: Int) {
-  require barrier < dishes.size, is_barrier(dishes[barrier])
+proof fn forward_keeps_its_side(dishes: [Dish], start: DishId, from: Int, id: Int) {
+  require start < dishes.size, dishes[start].is_start()
   decreases max(id, 0)
   claim if reaches_forward(dishes, from, id) {
-    descends(dishes, id, barrier) == descends(dishes, from, barrier)
+    descends(dishes, id, start) == descends(dishes, from, start)
   }
 
   if dishes.get(id) is some(dish) and dish.parent is some(parent) and parent < id {
-    forward_keeps_its_side(dishes, barrier, from, parent)
+    forward_keeps_its_side(dishes, start, from, parent)
   }
 }
 

@@ -7,7 +7,7 @@ import ./lineage { DishId, Lineage }
 // a hundred times still fits the terminal.
 const generations_per_section = 10
 
-// A row that's waiting to be drawn. `indent` has the lines of the branches that pass by it.
+// A row that's waiting to be drawn. `indent` has the vertical bars of the branches that pass by it.
 type Row { id: DishId, indent: Text, is_last_child: Bool, depth: Int }
 
 type Drawing {

@@ -8,7 +8,7 @@ fn drawn(links: Str, from: Str = "") -> Text {
   draw(lineage, lineage.find_dish(from), id => lineage.dishes[id].name)
 }
 
-test "a branch's line passes the rows of its elder siblings" {
+test "a branch's vertical bar passes the rows of its elder siblings" {
   expect drawn(">A A>B B>C B>D A>E E>F >G") == """
     A
     ├─ B

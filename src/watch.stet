@@ -7,7 +7,7 @@ pub type Watch {
   pub readonly lineage: read Lineage,
   starts: List<DishId>,                    // For each dish.
   by_parent_start: List<List<FindingId>>,  // The findings, by the start of their dish's parent.
-  by_label: Map<Text, List<FindingId>>,    // The findings, by the label that made their dish.
+  by_batch: Map<Text, List<FindingId>>,    // The findings, by their dish's batch name.
 }
   claim @starts.size == @lineage.dishes.size and @by_parent_start.size == @lineage.dishes.size
   claim every id, start in @starts { start == start_of(@lineage.dishes, id) }
@@ -16,16 +16,17 @@ pub type Watch {
       listed.has(finding) == has_parent_start(@lineage, finding, start)
     }
   }
-  claim every label: Text {
+  claim every batch_name: Text {
     every finding: FindingId {
-      (@by_label.get(label) is some(listed) and listed.has(finding))
-        == has_label(@lineage, finding, label)
+      (@by_batch.get(batch_name) is some(listed) and listed.has(finding))
+        == is_in_batch(@lineage, finding, batch_name)
     }
   }
 
 pub spec fn start_of(dishes: [Dish], id: Int) -> Int {
   decreases max(id, 0)
   claim result <= id and (id < 0 or result >= 0)
+  claim if parents_come_first(dishes) and 0 <= id < dishes.size { dishes[result].is_start() }
 
   dish = dishes.get(id) else return id
   if dish.parent is some(parent) and parent < id and not dish.is_isolation {
@@ -41,7 +42,8 @@ pub spec fn is_near(lineage: Lineage, id: Int, finding: Int) -> Bool {
   start = start_of(lineage.dishes, id)
   start == start_of(lineage.dishes, found.dish)
     or has_parent_start(lineage, finding, start)
-    or (lineage.dishes.get(start) is some(dish) and has_label(lineage, finding, dish.label()))
+    or (lineage.dishes.get(start) is some(dish)
+      and is_in_batch(lineage, finding, dish.batch_name()))
 }
 
 spec fn has_parent_start(lineage: Lineage, finding: Int, start: Int) -> Bool {
@@ -50,8 +52,9 @@ spec fn has_parent_start(lineage: Lineage, finding: Int, start: Int) -> Bool {
     and start_of(lineage.dishes, parent) == start
 }
 
-spec fn has_label(lineage: Lineage, finding: Int, label: Text) -> Bool {
-  lineage.findings.get(finding) is some(found) and lineage.dishes[found.dish].label() == label
+spec fn is_in_batch(lineage: Lineage, finding: Int, batch_name: Text) -> Bool {
+  lineage.findings.get(finding) is some(found)
+    and lineage.dishes[found.dish].batch_name() == batch_name
 }
 
 pub fn Watch.new(lineage: Lineage) -> Watch {
@@ -59,14 +62,14 @@ pub fn Watch.new(lineage: Lineage) -> Watch {
 
   starts = find_starts(lineage.dishes)
   var by_parent_start = List.filled(lineage.dishes.size, List<FindingId>())
-  var by_label = Map<Text, List<FindingId>>()
+  var by_batch = Map<Text, List<FindingId>>()
   for next, finding in lineage.findings {
     dish = lineage.dishes[finding.dish]
     if dish.parent is some(parent) { by_parent_start[starts[parent]].push(next) }
-    by_label.get_or_insert(dish.label(), []).push(next)
+    by_batch.get_or_insert(dish.batch_name(), []).push(next)
   }
 
-  Watch { lineage, starts, by_parent_start, by_label }
+  Watch { lineage, starts, by_parent_start, by_batch }
 }
 
 // By number. A contaminated dish's own start needs no list: it's either the start of that dish's
@@ -88,7 +91,7 @@ pub fn Watch.has_findings_near(self, id: DishId) -> Bool {
 }
 
 fn Watch.findings_in_batch(self, id: DishId) -> [FindingId] {
-  findings = @by_label.get(@lineage.dishes[id].label()) else return []
+  findings = @by_batch.get(@lineage.dishes[id].batch_name()) else return []
   findings
 }
 

@@ -70,10 +70,10 @@ test "$(grep -c '^Finding' out)" = 100000
 grep -q '^Left  2026-01-01  watch (finding 1 in D0.1, .*, finding 100000 in D199.500)$' out
 test "$(grep -c '^  Reaches back to' out)" = 100000
 
-awk 'BEGIN { for (i = 0; i < 200000; i++) print "D" (i + 1) % 200000 ">D" i " 2026-01-01" }' > ring
+awk 'BEGIN { for (i = 0; i < 200000; i++) print "D" (i + 1) % 200000 ">D" i " 2026-01-01" }' > cycle
 code=0
-"$PROGRAM" ring > out 2> err || code=$?
+"$PROGRAM" cycle > out 2> err || code=$?
 test "$code" = 1
 test ! -s out
-grep -q '^ring:1:4: circular ancestry: D0 (line 1) comes from D1 (line 2) ' err
+grep -q '^cycle:1:4: circular ancestry: D0 (line 1) comes from D1 (line 2) ' err
 test "$(tail -n 1 err)" = 'lineage: 1 problem, so no tree was printed'

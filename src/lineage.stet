@@ -1,5 +1,6 @@
 // The ancestry of a collection of dishes, with no mistakes left in it.
 import time { Date }
+import ./dish_name
 
 // These are positions in a Lineage's two lists.
 pub type DishId = Size
@@ -13,8 +14,9 @@ pub data Dish {
   gone: Date?,  // The day that it was thrown out or used up.
 }
 
-// The name that it shares with its batch mates, or its own if it was made alone.
-pub fn Dish.batch_name(self) -> Str { @name.cut('.').0 }
+// The name that it shares with its batch mates, or its own if it was made alone. It's cut from the
+// dish's name each time, since storing it in every dish makes a large tree 3% slower.
+pub fn Dish.batch_name(self) -> Str { dish_name.batch_name_of(@name) }
 
 // A start is a clean isolation or a founder. No flag crosses into or out of its branch, and a watch
 // goes by the nearest start at or above a dish.

@@ -3,6 +3,7 @@ part linking_gone, linking_rule, linking_lemmas
 
 import graph { Graph }
 import time { Date }
+import ./dish_name
 import ./lineage { Dish, DishId, Finding, Lineage, batch_mates_agree }
 import ./notation { Labels, Mention, Problem, Removal, Transfer }
 import ./walk { Walk }
@@ -185,12 +186,12 @@ fn Linker.add_drafts(edit self, names: [Text], transfer: Transfer) {
 }
 
 fn Linker.why_missing(self, name: Str) -> Text {
-  (batch_name, _) = name.cut('.')
+  batch_name = dish_name.batch_name_of(name)
   transfer = @transfers.get(batch_name) else return "no valid label makes a dish named {name}"
   made = match transfer.batch_size {
     none => batch_name
-    some(1) => "{batch_name}.1"
-    some(size) => "{batch_name}.1 to {batch_name}.{size}"
+    some(1) => dish_name.join(batch_name, 1)
+    some(size) => "{dish_name.join(batch_name, 1)} to {dish_name.join(batch_name, size)}"
   }
 
   "no dish is named {name}, and line {transfer.made.at.line} makes {made}"

@@ -1,6 +1,7 @@
 // Reads the notation, one label to a line. This module knows nothing of how labels relate.
 import scan { Position, Scanner }
 import time { Date }
+import ./dish_name
 
 // A mistake in the file. Lines and columns count from 1.
 pub data Problem { at: Position, message: Text }
@@ -25,7 +26,7 @@ pub data Transfer {
 
 pub spec fn Transfer.makes(self, name: [u8]) -> Bool {
   size = @batch_size else return name == @made.name
-  any number in 1..=size { name == @made.name + "." + signed_decimal(number) }
+  dish_name.is_numbered(name, @made.name, 1, size)
 }
 
 // A dish's name says which label made it.
@@ -40,12 +41,7 @@ pub fn Transfer.dish_names(self) -> List<Text> {
   }
 
   size = @batch_size else return [@made.name]
-  names = List.filled_by(size, index => "{@made.name}.{index + 1}")
-  prove every number in 1..=size {
-    names[number - 1] == @made.name + "." + signed_decimal(number)
-  }
-
-  names
+  dish_name.numbered(@made.name, 1, size)
 }
 
 // `!DISH DATE`. The note is the line's comment, and may be empty.
@@ -58,19 +54,14 @@ pub data Range { first: BatchSize, last: BatchSize } where first <= last
 
 pub spec fn Removal.names(self, name: [u8]) -> Bool {
   Range { first, last } = @range else return name == @dish.name
-  any number in first..=last { name == @dish.name + "." + signed_decimal(number) }
+  dish_name.is_numbered(name, @dish.name, first, last)
 }
 
 pub fn Removal.dish_names(self) -> List<Text> {
   claim every name: Text { result.has(name) == @names(name) }
 
   Range { first, last } = @range else return [@dish.name]
-  names = List.filled_by(last - first + 1, index => "{@dish.name}.{first + index}")
-  prove every number in first..=last {
-    names[number - first] == @dish.name + "." + signed_decimal(number)
-  }
-
-  names
+  dish_name.numbered(@dish.name, first, last)
 }
 
 // The labels that could be read, in the order of the file, and a problem for each other one.
@@ -217,9 +208,8 @@ fn Line.name(edit self) -> Mention {
   Mention { name: word.text, at: word.at }
 }
 
-// The name of one dish is NAME.NUMBER if it's from a batch.
 fn is_dish(text: Str) -> Bool {
-  (name, some(digits)) = text.cut('.') else return is_name(text)
+  (name, some(digits)) = dish_name.split(text) else return is_name(text)
   is_name(name) and digits.parse_digits(10) is not none
 }
 
@@ -233,7 +223,7 @@ fn Line.dish(edit self) -> Mention {
 fn Line.dishes(edit self) -> (Mention, Range?) {
   word = @word()
   if is_dish(word.text) { return (Mention { name: word.text, at: word.at }, none) }
-  (name, numbers) = word.text.cut('.')
+  (name, numbers) = dish_name.split(word.text)
   if is_name(name) and numbers is some(text) and parse_range(text) is some(range) {
     return (Mention { name, at: word.at }, range)
   }

@@ -1,16 +1,24 @@
 #!/bin/sh
-# Holds the built program, $PROGRAM, to what README.md tells a script's author.
+# Holds the built program, $PROGRAM, to what README.md shows and says.
 set -e
 set -u
 
 project=$(dirname "$0")/..
-
-# The command for joining files is run just as it's shown, on copies of the examples.
-join_command=$(sed -n '/^## Joining files/,/^## /s/^    //p' "$project/README.md")
-test -n "$join_command" || { echo 'README.md has no command that joins files'; exit 1; }
 mkdir examples tmp
 cp "$project"/examples/*.txt examples
 ln -s "$PROGRAM" tmp/main
+
+# Each command that follows a $ prints just what's shown below it.
+sed -n '/^```console$/,/^```$/p' "$project/README.md" | grep -v '^```' > shown
+sed -n 's/^\$ //p' shown | while IFS= read -r command; do
+  printf '$ %s\n' "$command"
+  sh -c "$command" < /dev/null 2>&1 || true  # One example is of a file that's refused.
+done > printed
+diff shown printed
+
+# The command for joining files is run just as it's shown.
+join_command=$(sed -n '/^## Joining files/,/^## /s/^    //p' "$project/README.md")
+test -n "$join_command" || { echo 'README.md has no command that joins files'; exit 1; }
 sh -c "$join_command" > out
 test "$(tail -n 1 out)" = '4 dishes on the shelf: 0 contaminated, 1 suspect, 3 not flagged'
 
@@ -25,7 +33,7 @@ for ending in '' ' ' ' #' ' # oyster' '\n# oyster' '\n ' '\r' ' # oyster\r' '\r\
   done
 done
 
-# Nor is there a report on just the files that could be read.
+# There's no report on just the files that could be read.
 rm examples/gone.txt
 if sh -c "$join_command" > out 2> err; then echo 'a missing file was passed over'; exit 1; fi
 test ! -s out

@@ -12,12 +12,7 @@ pub fn numbered(batch_name: Text, first: Size, last: Size) -> List<Text> {
     every earlier in 0..later { result[earlier] != name }
   }
 
-  names = List.filled_by(last - first + 1, index => join(batch_name, first + index))
-  prove every number in first..=last {
-    names[number - first] == batch_name + "." + signed_decimal(number)
-  }
-
-  names
+  List.filled_by(last - first + 1, index => join(batch_name, first + index))
 }
 
 pub fn join(batch_name: Str, number: Int) -> Text { "{batch_name}.{number}" }

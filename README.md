@@ -264,11 +264,11 @@ memory or time. Each statement below is proved, unless it says that it's only te
   watched for, once each and by number. `--from` narrows the covered dishes from all to just one and
   its descendants, and changes no flag, watch or heading.
 - **The command.** A refused file gives exit code 1 and a message for each listed mistake, and an
-  unknown dish gives 2. Neither prints anything on standard output. Any other input that was read
-  gives 0, unless writing fails. If a report ends with 0, the input was read to its end, and all of
-  the report's text was printed, and nothing else. How the options are read, and that the input is
-  the named file, are only tested. So are the command that joins files, and exit codes 101 and 141.
-  Code 102 was only checked by hand.
+  unknown name after `--from` gives 2. Neither prints anything on standard output. Any other input
+  that was read gives 0, unless writing fails. If a run that asks for a report exits with 0, the
+  input was read to its end, and all of the report's text was printed, and nothing else. How the
+  options are read, and that the input is the named file, are only tested. So are the command that
+  joins files, and exit codes 101 and 141. Code 102 was only checked by hand.
 
 Every run also checks that the finished tree has no circular ancestry, that each parent and each
 finding's dish is in it, and that only a batch's dishes have a dot in their names.
